@@ -1,0 +1,37 @@
+fn Junction.route(self, heading: Heading, turn: Turn, way: Way = :road) -> Route {
+  routes = @routes()
+  routes.first_where(route => (route.way, route.heading, route.turn) == (way, heading, turn))
+    else panic("there's no such route")
+}
+
+test "a route crosses the map a tile at a time, and never comes back on itself" {
+  for route in each(Junction.all).routes() {
+    tiles = route.tiles
+    expect tiles[0].is_on_map() and not tiles[tiles.size - 1].is_on_map()
+    expect Set.of(tiles).size == tiles.size and route.lines.size > 0
+    for step in 1..tiles.size {
+      expect (tiles[step].x - tiles[step - 1].x).abs() + (tiles[step].y - tiles[step - 1].y).abs()
+        == 1
+    }
+  }
+}
+
+test "each junction has a route for each way through it" {
+  expect Junction.all.map(junction => junction.routes().size) == [6, 8, 12, 12, 14, 12, 4]
+}
+
+test "traffic keeps left" {
+  route = Junction.crossroads.route(:north, :right)
+  expect route.tiles[0] == Tile { x: -1, y: 10 } and route.tiles.has(Tile { x: 12, y: -1 })
+  expect route.exit() == :east and route.lines == [Line { step: 7, control: :give_way }]
+}
+
+test "a roundabout runs clockwise" {
+  expect Junction.roundabout.route(:north, :ahead).tiles.has(Tile { x: -3, y: 0 })
+}
+
+test "a zebra crossing has a line of its own, before or after the junction's" {
+  expect Junction.zebra.route(:west, :left).lines.map(line => line.control) == [:zebra_road, :open]
+  expect Junction.zebra.route(:east, :ahead).lines.map(line => line.control) == [:open, :zebra_road]
+  expect Junction.zebra.route(:east, :right).lines.size == 1
+}

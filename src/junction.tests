@@ -1,8 +1,4 @@
-fn Junction.route(self, heading: Heading, turn: Turn, way: Way = :road) -> Route {
-  routes = @routes()
-  routes.first_where(route => (route.way, route.heading, route.turn) == (way, heading, turn))
-    else panic("there's no such route")
-}
+import ./samples
 
 test "a route crosses the map a tile at a time, and never comes back on itself" {
   for route in each(Junction.all).routes() {
@@ -21,17 +17,18 @@ test "each junction has a route for each way through it" {
 }
 
 test "traffic keeps left" {
-  route = Junction.crossroads.route(:north, :right)
+  route = samples.route(:crossroads, :north, :right)
   expect route.tiles[0] == Tile { x: -1, y: 10 } and route.tiles.has(Tile { x: 12, y: -1 })
   expect route.exit() == :east and route.lines == [Line { step: 7, control: :give_way }]
 }
 
 test "a roundabout runs clockwise" {
-  expect Junction.roundabout.route(:north, :ahead).tiles.has(Tile { x: -3, y: 0 })
+  expect samples.route(:roundabout, :north, :ahead).tiles.has(Tile { x: -3, y: 0 })
 }
 
 test "a zebra crossing has a line of its own, before or after the junction's" {
-  expect Junction.zebra.route(:west, :left).lines.map(line => line.control) == [:zebra_road, :open]
-  expect Junction.zebra.route(:east, :ahead).lines.map(line => line.control) == [:open, :zebra_road]
-  expect Junction.zebra.route(:east, :right).lines.size == 1
+  expect samples.route(:zebra, :west, :left).lines.map(line => line.control) == [:zebra_road, :open]
+  expect samples.route(:zebra, :east, :ahead).lines.map(line => line.control)
+    == [:open, :zebra_road]
+  expect samples.route(:zebra, :east, :right).lines.size == 1
 }

@@ -1,0 +1,65 @@
+// Judges a scene from what can be seen in it. The referee never learns what was planned.
+import ./meeting { Meeting }
+import ./rules { Rule }
+import ./scene { Scene, User }
+
+// The answer to "should this one have waited for that one?"
+pub type Finding =
+  | violation(Rule)
+  | paths_apart
+  | had_priority(Rule)
+  | no_priority
+  | has_not_gone(Rule)
+  | too_far_off(Rule)
+  | already_past(Rule)
+
+// `moment` is the tick that was judged: the last one before the offender went over the line.
+pub data Violation { offender: Int, victim: Int, rule: Rule, moment: Int }
+
+// The last tick before `user` went over the line, if that had happened by `now`.
+pub fn moment_of_going(user: User, place: Meeting, now: Int) -> Int? {
+  went = user.arrivals[place.own.line.step]
+  if went <= now { went - 1 } else { none }
+}
+
+// The rule that makes `user` wait for `other` where they meet.
+pub fn deciding_rule(user: User, other: User, place: Meeting, tick: Int) -> Rule? {
+  rules.must_wait(user.party(place.own, tick), other.party(place.other, tick))
+}
+
+// Judges whether `accused` has taken `other`'s right of way, in what was shown up to `now`.
+pub fn judge(accused: User, other: User, now: Int) -> Finding {
+  place = meeting.between(accused.route, other.route) else return :paths_apart
+  going = moment_of_going(accused, place, now)
+  moment = going else now
+  rule = deciding_rule(accused, other, place, moment)
+    else return finding_without_duty(accused, other, moment)
+
+  if going is none { return :has_not_gone(rule) }
+  step = other.step_at(moment)
+  if step < other.close_from(place.other) { return :too_far_off(rule) }
+  if step >= other.clear_from(place.other) { return :already_past(rule) }
+  :violation(rule)
+}
+
+fn finding_without_duty(accused: User, other: User, moment: Int) -> Finding {
+  place = meeting.between(other.route, accused.route) else panic("paths cross only one way round")
+  rule = deciding_rule(other, accused, place, moment) else return :no_priority
+  :had_priority(rule)
+}
+
+// Every violation in the scene, earliest first.
+pub fn violations(scene: Scene) -> List<Violation> {
+  var found = List<Violation>()
+  for offender, accused in scene.users {
+    for victim, other in scene.users {
+      if judge(accused, other, Int.max_value()) is :violation(rule) {
+        place = meeting.between(accused.route, other.route) else panic("a violation has no place")
+        moment = accused.arrivals[place.own.line.step] - 1
+        found.push(Violation { offender, victim, rule, moment })
+      }
+    }
+  }
+
+  found.sorted_by(violation => violation.moment)
+}

@@ -1,0 +1,83 @@
+import random
+import ./grid { Heading, Turn }
+import ./samples
+
+fn car(heading: Heading, turn: Turn, starts_at: Int, habit: Habit = :careful) -> Entrant {
+  Entrant { kind: :car, route: samples.route(:t_junction, heading, turn), starts_at, habit }
+}
+
+fn at_t_junction(entrants: [Entrant]) -> Scene {
+  run(:t_junction, entrants) else panic("it jammed")
+}
+
+fn ever_stops(user: User) -> Bool {
+  user.arrivals[user.arrivals.size - 1] - user.arrivals[0]
+    > (user.arrivals.size - 1) * user.kind.pace
+}
+
+// Twelve road users on any routes, who all turn up within 20 seconds.
+fn crowd(place: Junction, seed: Int, has_bad_habits: Bool) -> List<Entrant> {
+  var rng = random.new(seed)
+  routes = place.routes()
+  List.filled_by(12, _ => {
+    route = routes[rng.below(routes.size)]
+    kind: Kind = match route.way {
+      :footpath => :pedestrian
+      :cycle_lane => :cyclist
+      :road => if rng.chance(0.2) { :cyclist } else { :car }
+    }
+
+    habits = [Habit.careful, :hasty, :cuts_up(rng.below(12))]
+    habit = if has_bad_habits { habits[rng.below(3)] } else { :careful }
+    Entrant { kind, route, starts_at: rng.below(200), habit }
+  })
+}
+
+test "a careful driver waits, and the main road isn't held up" {
+  played = at_t_junction([car(:north, :right, 4), car(:west, :ahead, 0)])
+  expect played.users.map(ever_stops) == [true, false] and referee.violations(played).is_empty()
+}
+
+test "nobody waits for someone whose path they don't cross" {
+  played = at_t_junction([car(:north, :left, 4), car(:east, :ahead, 0)])
+  expect played.users.map(ever_stops) == [false, false]
+}
+
+test "a driver who's cut up has to stop" {
+  played = at_t_junction([car(:north, :right, 4, :cuts_up(1)), car(:west, :ahead, 0)])
+  expect ever_stops(played.users[1])
+  expect referee.violations(played).map(found => (found.offender, found.victim)) == [(0, 1)]
+}
+
+test "a hasty driver is only in the wrong if somebody's coming" {
+  hasty = car(:north, :right, 0, :hasty)
+  expect referee.violations(at_t_junction([hasty, car(:west, :ahead, 0)])).size == 1
+  expect referee.violations(at_t_junction([hasty, car(:west, :ahead, 40)])).is_empty()
+}
+
+test "two queues that each wait for the other are a jam" {
+  entrants = [(Heading.east, Turn.right), (:west, :right), (:east, :ahead), (:west, :ahead)].map(
+    ((heading, turn)) => {
+      Entrant { kind: :car, route: samples.route(:crossroads, heading, turn), starts_at: 0 }
+    }
+  )
+  expect run(:crossroads, entrants) is none
+}
+
+test "careful road users never break a rule or pass a red light" (place: Junction, seed: Int) {
+  played = run(place, crowd(place, seed, has_bad_habits: false)) else return
+  expect referee.violations(played) == []
+  for user in played.users {
+    for line in user.route.lines {
+      if line.control is :signal(phase) { expect phase.light(user.arrivals[line.step]) == :green }
+    }
+  }
+}
+
+test "nobody drives through anybody, whatever their habits" (place: Junction, seed: Int) {
+  played = run(place, crowd(place, seed, has_bad_habits: true)) else return
+  for tick in Set.of(played.users.flat_map(user => copy user.arrivals)) {
+    tiles = played.users.flat_map(user => copy user.footprint(tick))
+    expect Set.of(tiles).size == tiles.size
+  }
+}

@@ -1,0 +1,49 @@
+// Whether a scene is fit to show. The referee draws a sharp line, and a player can't be expected to
+// see which side of it a near thing fell, so a fair scene has no near things.
+import ./meeting { Meeting }
+import ./referee { Violation }
+import ./scene { Scene, User }
+
+// How long the two road users and their lights are on show before a violation.
+const notice_ticks = 15
+
+// How long the victim has been close before a violation.
+const close_ticks = 3
+
+pub fn is_fair(scene: Scene) -> Bool {
+  referee.violations(scene).all(violation => is_plain(scene, violation))
+    and not scene.users.any(user => scene.users.any(other => is_near_miss(user, other)))
+}
+
+fn is_plain(scene: Scene, violation: Violation) -> Bool {
+  (offender, victim) = (scene.users[violation.offender], scene.users[violation.victim])
+  place = meeting.between(offender.route, victim.route) else panic("a violation has no place")
+  noticed = violation.moment - notice_ticks
+
+  // Someone on the first step of a route is still half off the map.
+  offender.step_at(noticed) >= 1
+    and victim.step_at(noticed) >= 1
+    and referee.deciding_rule(offender, victim, place, noticed) == violation.rule
+    and victim.step_at(violation.moment - close_ticks) >= victim.close_from(place.other)
+    and is_held_up(victim, offender, place)
+}
+
+// Whether `user` went lawfully, but so near `other` that it would look like a violation.
+fn is_near_miss(user: User, other: User) -> Bool {
+  if referee.judge(user, other, Int.max_value()) is not :too_far_off(_) { return false }
+  place = meeting.between(user.route, other.route) else panic("a finding has no place")
+  went = user.arrivals[place.own.line.step]
+  other.step_at(went) >= max(other.close_from(place.other) - 1, 0) or is_held_up(other, user, place)
+}
+
+// Whether `waiting` stands still, close to where they meet, while `passing` goes through.
+fn is_held_up(waiting: User, passing: User, place: Meeting) -> Bool {
+  went = passing.arrivals[place.own.line.step]
+  cleared = passing.arrivals[passing.clear_from(place.own)]
+  for step in waiting.close_from(place.other)..place.other.meets_at {
+    due = waiting.arrivals[step] + waiting.kind.pace
+    if max(due, went) < min(waiting.arrivals[step + 1], cleared) { return true }
+  }
+
+  false
+}

@@ -1,4 +1,7 @@
-import ./samples { car, passing, route }
+import ./grid { Tile }
+import ./junction { Junction }
+import ./samples { car, crowd, passing, route }
+import ./traffic
 
 const later = 1000
 
@@ -88,4 +91,96 @@ test "one move can wrong two people" {
     Violation { offender: 1, victim: 0, rule: :give_way, moment: 99 },
     Violation { offender: 1, victim: 2, rule: :give_way, moment: 99 },
   ]
+}
+
+// What follows is a second referee, written from the words on the screen. It works from positions
+// on the map, and must not call the code that it checks.
+
+fn model_step(user: User, tick: Int) -> Int { user.arrivals.count(arrival => arrival <= tick) - 1 }
+
+// The direction of travel on coming in, and on leaving.
+fn model_directions(user: User) -> (Tile, Tile) {
+  tiles = user.route.tiles
+  (last, before) = (tiles[tiles.size - 1], tiles[tiles.size - 2])
+  (
+    Tile { x: tiles[1].x - tiles[0].x, y: tiles[1].y - tiles[0].y },
+    Tile { x: last.x - before.x, y: last.y - before.y },
+  )
+}
+
+// This is 1 for a right turn, -1 for a left turn, and 0 for neither.
+fn model_turn(user: User) -> Int {
+  (coming, leaving) = model_directions(user)
+  coming.x * leaving.y - coming.y * leaving.x
+}
+
+fn model_is_on_main_road(user: User) -> Bool { model_directions(user).0.y == 0 }
+
+fn model_has_green(user: User, tick: Int) -> Bool {
+  if model_is_on_main_road(user) { tick % 250 < 90 } else { 125 <= tick % 250 < 215 }
+}
+
+fn model_rule(place: Junction, user: User, other: User, tick: Int) -> Rule? {
+  if place is :traffic_lights | :pelican {
+    if not model_has_green(other, tick) { return none }
+    if not model_has_green(user, tick) { return :lights }
+  } else if user.kind is :pedestrian {
+    return none
+  } else if other.kind is :pedestrian {
+    return :zebra
+  } else if model_is_on_main_road(user) != model_is_on_main_road(other) {
+    return if model_is_on_main_road(other) { :give_way } else { none }
+  }
+
+  is_same_way = model_directions(user).0 == model_directions(other).0
+  if model_turn(user) == 1 and model_turn(other) != 1 and not is_same_way { return :right_turn }
+  if model_turn(user) == -1 and is_same_way { :cycle_lane } else { none }
+}
+
+// The step at which `user` commits to crossing the path of `other`.
+fn model_line(place: Junction, user: User, other: User) -> Int {
+  found = user.route.tiles.find_where(tile => match place {
+    _ if user.kind is :pedestrian => tile.y.abs() == 2
+    :pelican => tile.x is -1 | 2
+    :zebra if other.kind is :pedestrian => tile.x is 4 | 7
+    :zebra => max((tile.x + 3).abs(), tile.y.abs()) == 3
+    :roundabout => max(tile.x.abs(), tile.y.abs()) == 4
+    else => max(tile.x.abs(), tile.y.abs()) == 3
+  })
+
+  found else panic("it has no line")
+}
+
+// The rule that `user` broke against `other`, and the last tick before they did.
+fn model_violation(place: Junction, user: User, other: User) -> (Rule, Int)? {
+  if user.route.tiles[0] == other.route.tiles[0] { return none }
+  shared = try user.route.tiles.first_where(tile => other.route.tiles.has(tile))
+  line = model_line(place, user, other)
+  moment = user.arrivals[line] - 1
+  step = model_step(other, moment)
+  crossing = try other.route.tiles.find(shared)
+  if step > crossing + (if other.kind is :pedestrian { 0 } else { 1 }) { return none }
+
+  if place is :roundabout {
+    is_at_entry = user.route.tiles[line + 1] == shared
+    return if is_at_entry and crossing - step <= 6 { (:roundabout, moment) } else { none }
+  }
+
+  dots = if other.kind is :pedestrian { 2 } else { 4 }
+  if step < model_line(place, other, user) - dots { return none }
+  (try model_rule(place, user, other, moment), moment)
+}
+
+test "the referee agrees with a second one, in unruly traffic" (place: Junction, seed: Int) {
+  played = traffic.run(place, crowd(place, seed, has_bad_habits: true)) else return
+  var expected = List<Violation>()
+  for offender, user in played.users {
+    for victim, other in played.users {
+      if model_violation(place, user, other) is some((rule, moment)) {
+        expected.push(Violation { offender, victim, rule, moment })
+      }
+    }
+  }
+
+  expect violations(played) == expected.sorted_by(violation => violation.moment)
 }

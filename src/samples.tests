@@ -1,7 +1,9 @@
 // Road users and scenes that are built by hand, for the tests of several modules.
+import random
 import ./grid { Heading, Turn }
 import ./junction { Junction, Route, Way }
 import ./scene { Kind, User }
+import ./traffic { Entrant, Habit }
 
 pub fn route(place: Junction, heading: Heading, turn: Turn, way: Way = :road) -> Route {
   routes = place.routes()
@@ -17,4 +19,22 @@ pub fn passing(kind: Kind, route: Route, goes: Int) -> User {
 
 pub fn car(place: Junction, heading: Heading, turn: Turn, goes: Int) -> User {
   passing(:car, route(place, heading, turn), goes)
+}
+
+// Twelve road users on any routes, who all turn up within 20 seconds.
+pub fn crowd(place: Junction, seed: Int, has_bad_habits: Bool) -> List<Entrant> {
+  var rng = random.new(seed)
+  routes = place.routes()
+  List.filled_by(12, _ => {
+    route = routes[rng.below(routes.size)]
+    kind: Kind = match route.way {
+      :footpath => :pedestrian
+      :cycle_lane => :cyclist
+      :road => if rng.chance(0.2) { :cyclist } else { :car }
+    }
+
+    habits = [Habit.careful, :hasty, :cuts_up(rng.below(12))]
+    habit = if has_bad_habits { habits[rng.below(3)] } else { :careful }
+    Entrant { kind, route, starts_at: rng.below(200), habit }
+  })
 }

@@ -1,6 +1,5 @@
-import random
 import ./grid { Heading, Turn }
-import ./samples
+import ./samples { crowd }
 
 fn car(heading: Heading, turn: Turn, starts_at: Int, habit: Habit = :careful) -> Entrant {
   Entrant { kind: :car, route: samples.route(:t_junction, heading, turn), starts_at, habit }
@@ -13,24 +12,6 @@ fn at_t_junction(entrants: [Entrant]) -> Scene {
 fn ever_stops(user: User) -> Bool {
   user.arrivals[user.arrivals.size - 1] - user.arrivals[0]
     > (user.arrivals.size - 1) * user.kind.pace
-}
-
-// Twelve road users on any routes, who all turn up within 20 seconds.
-fn crowd(place: Junction, seed: Int, has_bad_habits: Bool) -> List<Entrant> {
-  var rng = random.new(seed)
-  routes = place.routes()
-  List.filled_by(12, _ => {
-    route = routes[rng.below(routes.size)]
-    kind: Kind = match route.way {
-      :footpath => :pedestrian
-      :cycle_lane => :cyclist
-      :road => if rng.chance(0.2) { :cyclist } else { :car }
-    }
-
-    habits = [Habit.careful, :hasty, :cuts_up(rng.below(12))]
-    habit = if has_bad_habits { habits[rng.below(3)] } else { :careful }
-    Entrant { kind, route, starts_at: rng.below(200), habit }
-  })
 }
 
 test "a careful driver waits, and the main road isn't held up" {

@@ -1,0 +1,40 @@
+test "every route stays on the road, or on its footpath" {
+  place = each(Junction.all)
+  for route in place.routes() {
+    is_ground = route.tiles.all(tile => match route.way {
+      :footpath => is_on_crossing(place, tile)
+      :road | :cycle_lane => is_road(place, tile)
+    })
+
+    expect is_ground
+  }
+}
+
+test "each lane that has to give way has a sign" {
+  signs = Junction.all.map(place => draw(place, 0).text().count("GIVE WAY"))
+  expect signs == [1, 1, 2, 4, 2, 0, 0]
+}
+
+test "the lights can be read without color" {
+  expect draw(:pelican, 0).text().count(" GO ") == 2 and draw(:pelican, 0).text().count("WAIT") == 2
+  expect draw(:pelican, 130).text().count("STOP") == 2
+  expect draw(:pelican, 130).text().count("WALK") == 2
+  expect draw(:traffic_lights, 110).text().count("STOP") == 4
+}
+
+test "the dots are just where the referee starts to count someone as close" {
+  place = each(Junction.all)
+  lines = draw(place, 0).text().lines().map(line => line.char_list())
+  routes = place.routes()
+  for own in routes {
+    for other in routes {
+      met = meeting.between(own, other) else continue
+      if met.own.line.control is :ring_entry | :zebra_road { continue }
+      for step in 0..met.own.line.step {
+        (column, row) = picture.cell_of(own.tiles[step])
+        is_dotted = lines[row].get(column) == '·'
+        expect is_dotted == (step >= met.own.close_from(own.way is :footpath))
+      }
+    }
+  }
+}

@@ -34,9 +34,11 @@ pub fn stage(plan: Plan, edit rng: Rng) -> Scene {
   claim fits(result, plan)
 
   loop {
-    if traffic.run(plan.junction, cast(plan, edit rng)) is some(played) and fits(played, plan) {
-      return played
-    }
+    played = traffic.run(plan.junction, cast(plan, edit rng)) else continue
+
+    // Letters go by this order, so it mustn't show who was cast in which part.
+    shown = Scene { ..played, users: played.users.sorted_by(user => user.arrivals[0]) }
+    if fits(shown, plan) { return shown }
   }
 }
 

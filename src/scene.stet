@@ -18,6 +18,11 @@ pub data User { kind: Kind, route: Route, arrivals: List<Int> = [] }
 // A road user is known by their position in `users`.
 pub data Scene { junction: Junction, users: List<User> }
 
+// Road users are named by letters that can't be taken for digits, and Q is kept for quitting.
+const letters = "ABCDEFGHJKLMNP"
+
+pub fn letter(id: Int) -> Char { Char(letters[id]) }
+
 // The step that the user's front is on, which is -1 until they appear.
 pub fn User.step_at(self, tick: Int) -> Int {
   @arrivals.partition_point(arrival => arrival <= tick) - 1

@@ -1,0 +1,81 @@
+import ./junction { Junction }
+import ./samples { car, crowd }
+import ./traffic
+
+// At tick 100, user 0 pulls out across users 1 and 2. User 3 comes by much later.
+fn round_at(tick: Int) -> Round {
+  users = [
+    car(:t_junction, :north, :right, 100),
+    car(:t_junction, :west, :ahead, 104),
+    car(:t_junction, :east, :ahead, 108),
+    car(:t_junction, :west, :ahead, 140),
+  ]
+  var round = Round.new(Scene { junction: :t_junction, users })
+  while round.now < tick {
+    if round.advance() is not none { panic("it was missed too soon") }
+  }
+
+  round
+}
+
+fn Round.name(edit self, accused: Int, other: Int) -> Outcome {
+  @call(Pair { accused, other }).outcome
+}
+
+fn Round.run_out(edit self) -> List<Outcome> {
+  var outcomes = List<Outcome>()
+  while not @is_over() {
+    if @advance() is some(verdict) { outcomes.push(verdict.outcome) }
+  }
+
+  outcomes
+}
+
+test "naming either victim catches the move" {
+  var round = round_at(each(100, 159))
+  expect round.name(0, each(1, 2)) == :caught(:give_way) and round.run_out() == []
+}
+
+test "each victim earns credit, but only once" {
+  var round = round_at(110)
+  expect round.name(0, 1) == :caught(:give_way) and round.name(0, 1) == :repeated
+  expect round.name(0, 2) == :caught(:give_way)
+}
+
+test "a move that isn't called in six seconds is missed once, and then earns nothing" {
+  var round = round_at(159)
+  expect round.advance()?.outcome == Outcome.missed(:give_way)
+  expect round.name(0, 1) == :repeated and round.run_out() == []
+}
+
+test "a call that's early or names a bystander is mistaken, and leaves the violation to be caught" {
+  var round = round_at(99)
+  expect round.name(0, 1) == :mistaken and round.name(1, 0) == :mistaken
+  expect round.advance() is none and round.name(0, 3) == :mistaken
+  expect round.name(0, 1) == :caught(:give_way)
+}
+
+test "naming the two the wrong way round gives the answer away" {
+  var round = round_at(110)
+  verdict = round.call(Pair { accused: 1, other: 0 })
+  expect verdict.outcome == :swapped(:give_way) and verdict.pair == Pair { accused: 0, other: 1 }
+  expect round.name(0, 1) == :repeated and round.run_out() == []
+}
+
+test "in traffic that nobody planned, every violation can be caught" (place: Junction, seed: Int) {
+  played = traffic.run(place, crowd(place, seed, has_bad_habits: true)) else return
+  var round = Round.new(played)
+  for violation in referee.violations(played) {
+    while round.now <= violation.moment { expect round.advance() is none }
+    expect round.name(violation.offender, violation.victim) == :caught(violation.rule)
+  }
+
+  expect round.run_out() == []
+}
+
+test "a player who calls nothing misses every rule that was broken" (place: Junction, seed: Int) {
+  played = traffic.run(place, crowd(place, seed, has_bad_habits: true)) else return
+  var round = Round.new(played)
+  broken = referee.violations(played).map(violation => Outcome.missed(violation.rule))
+  expect Set.of(round.run_out()) == Set.of(broken)
+}

@@ -1,0 +1,87 @@
+// Puts road users and verdicts into words.
+import ./meeting
+import ./referee
+import ./round { Outcome, Pair, Round, Verdict }
+import ./rules { Rule }
+import ./scene { Scene, User }
+
+// For example, "B, the car turning right".
+pub fn describe(played: Scene, id: Int) -> Text {
+  user = played.users[id]
+  action = match user.route.turn {
+    _ if user.kind is :pedestrian => "crossing"
+    :left => "turning left"
+    :ahead => "going ahead"
+    :right => "turning right"
+  }
+
+  "{scene.letter(id)}, the {user.kind.noun} {action}"
+}
+
+pub table headline(outcome: Outcome) -> Str {
+  :caught(_)  => "Well spotted!"
+  :missed(_)  => "You missed one"
+  :swapped(_) => "The other way round"
+  :repeated   => "Already counted"
+  :mistaken   => "No violation there"
+}
+
+// The rule that decided the verdict, if it came down to a rule.
+pub fn rule_of(verdict: Verdict) -> Rule? {
+  match verdict.finding {
+    :violation(rule) | :had_priority(rule) | :has_not_gone(rule) => rule
+    :too_far_off(rule) | :already_past(rule) => rule
+    :paths_apart | :no_priority => none
+  }
+}
+
+// The tick that the verdict is about: just before the accused went, or else the present.
+pub fn moment_of(current: Round, pair: Pair) -> Int {
+  (accused, other) = (current.scene.users[pair.accused], current.scene.users[pair.other])
+  place = meeting.between(accused.route, other.route) else return current.now
+  referee.moment_of_going(accused, place, current.now) else current.now
+}
+
+pub fn reason(current: Round, verdict: Verdict) -> Text {
+  (accused, other) = (scene.letter(verdict.pair.accused), scene.letter(verdict.pair.other))
+  users = current.scene.users
+  match verdict.finding {
+    :violation(rule) => {
+      nearness = closeness(users[verdict.pair.accused], users[verdict.pair.other], rule)
+      "{accused} should have waited for {other}. {situation(rule, accused, other)} "
+        + "Their paths cross, and when {accused} went, {other} was {nearness}."
+    }
+    :had_priority(rule) => "It was {accused} who had priority. {situation(rule, other, accused)}"
+    :has_not_gone(_) => "{other} has priority, but {accused} hasn't gone yet, so no harm is done."
+    :too_far_off(_) => {
+      "{other} had priority, but when {accused} went, {other} wasn't close enough to be affected."
+    }
+    :already_past(_) => "{other} had priority, and {accused} didn't go until {other} was past."
+    :no_priority => "Their paths cross, but no rule gave either of them priority at that moment."
+    :paths_apart => {
+      if users[verdict.pair.accused].route.tiles[0] == users[verdict.pair.other].route.tiles[0] {
+        "{accused} and {other} came in the same lane, so one was only following the other."
+      } else {
+        "The paths of {accused} and {other} don't cross, so neither had to wait."
+      }
+    }
+  }
+}
+
+fn situation(rule: Rule, yielding: Char, priority: Char) -> Text {
+  match rule {
+    :give_way => "{yielding} had a give-way line and {priority} had the main road."
+    :right_turn => "{yielding} was turning right and {priority} was oncoming."
+    :zebra => "{priority} was on foot at the zebra crossing."
+    :roundabout => "{yielding} was entering and {priority} was already on the ring."
+    :cycle_lane => "{yielding} was turning left over {priority}'s cycle lane."
+    :lights => "The lights were against {yielding} and green for {priority}."
+  }
+}
+
+fn closeness(offender: User, victim: User, rule: Rule) -> Str {
+  if rule is :roundabout { return "within a quarter turn" }
+  place = meeting.between(offender.route, victim.route) else panic("a violation has no place")
+  step = victim.step_at(offender.arrivals[place.own.line.step] - 1)
+  if step < place.other.line.step { "on the dots" } else { "already past the dots" }
+}

@@ -1,0 +1,97 @@
+// The series of scenes. A course goes through the junctions, and each kind of mistake that's missed
+// is owed a scene of its own.
+import random { Rng }
+import ./director { Plan }
+import ./junction { Junction }
+import ./round { Outcome }
+import ./rules { Rule }
+
+// `revises` is the missed kind of mistake that the scene brings back.
+pub data Slot { plan: Plan, revises: Rule? = none }
+
+// A missed kind of mistake, and the scene that it was missed in.
+data Debt { rule: Rule, scene_number: Int, junction: Junction }
+
+pub type Lesson {
+  pub readonly slot: Slot,
+  pub readonly scene_number: Int = 1,
+  pub readonly outcomes: List<Outcome> = [],
+  course: List<Plan>,
+  debts: List<Debt> = [],
+}
+
+// Each of these brings in a new rule or a new kind of junction.
+const introductions: List<(Junction, Rule)> = [
+  (:t_junction, :give_way),
+  (:zebra, :zebra),
+  (:crossroads, :right_turn),
+  (:roundabout, :roundabout),
+  (:cycle_lanes, :cycle_lane),
+  (:traffic_lights, :lights),
+  (:pelican, :lights),
+]
+
+pub fn Lesson.new(edit rng: Rng) -> Lesson {
+  var course = introductions.map(((place, rule)) => Plan { junction: place, mistakes: [rule] })
+
+  // The player can't count on exactly one mistake in each scene.
+  quiet = rng.between(1, course.size - 1)
+  course.insert(quiet + 1, Plan { junction: course[rng.below(quiet + 1)].junction, mistakes: [] })
+  for place in rng.sample([Junction.zebra, :crossroads, :cycle_lanes, :traffic_lights], 2) {
+    course.push(Plan { junction: place, mistakes: rng.sample(place.rules(), rng.between(1, 2)) })
+  }
+
+  first = course.remove(0)
+  Lesson { slot: Slot { plan: first }, course }
+}
+
+// How many scenes there will be, if nothing more is missed.
+pub fn Lesson.scene_count(self) -> Int { @scene_number + @course.size + @debts.size }
+
+pub fn Lesson.owes(self, rule: Rule) -> Bool { @debts.any(debt => debt.rule == rule) }
+
+pub fn Lesson.record(edit self, outcome: Outcome) {
+  @outcomes.push(outcome)
+  if outcome is :missed(rule) | :swapped(rule) and not @owes(rule) {
+    @debts.push(Debt { rule, scene_number: @scene_number, junction: @slot.plan.junction })
+  }
+}
+
+// Moves on to the next scene, or returns false if the lesson is over.
+pub fn Lesson.advance(edit self, edit rng: Rng) -> Bool {
+  if @is_revision_due() {
+    debt = @debts.remove(0)
+    plan = Plan { junction: junction_for(debt, edit rng), mistakes: [debt.rule] }
+    @slot = Slot { plan, revises: debt.rule }
+  } else if @course.is_empty() {
+    return false
+  } else {
+    @slot = Slot { plan: @course.remove(0) }
+  }
+
+  @scene_number += 1
+  true
+}
+
+// While the course lasts, one of its scenes comes between a miss and its revision, and between any
+// two revisions.
+fn Lesson.is_revision_due(self) -> Bool {
+  oldest = @debts.first() else return false
+  @course.is_empty() or (oldest.scene_number < @scene_number and @slot.revises is none)
+}
+
+// It comes back at a different junction, if the rule applies at another.
+fn junction_for(debt: Debt, edit rng: Rng) -> Junction {
+  others = Junction.all.filter(place => place != debt.junction and place.rules().has(debt.rule))
+  rng.choice(others) else debt.junction
+}
+
+pub fn Lesson.caught(self, rule: Rule) -> Int {
+  @outcomes.count(outcome => outcome == :caught(rule))
+}
+
+pub fn Lesson.missed(self, rule: Rule) -> Int {
+  @outcomes.count(outcome => outcome == :missed(rule) or outcome == :swapped(rule))
+}
+
+pub fn Lesson.false_alarms(self) -> Int { @outcomes.count(outcome => outcome is :mistaken) }

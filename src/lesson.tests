@@ -1,0 +1,62 @@
+// Plays a whole lesson, missing the planned mistakes of the scenes with these numbers.
+fn play(seed: Int, missed_scenes: [Int]) -> List<Slot> {
+  var rng = random.new(seed), slots = List<Slot>()
+  var lesson = Lesson.new(edit rng)
+  loop {
+    slots.push(lesson.slot)
+    for rule in copy lesson.slot.plan.mistakes {
+      lesson.record(
+        if missed_scenes.has(lesson.scene_number) { :missed(rule) } else { :caught(rule) }
+      )
+    }
+
+    if not lesson.advance(edit rng) { return slots }
+  }
+}
+
+type SceneNumber = Int where 1 <= it <= 20
+
+test "a perfect lesson has ten scenes, which cover every junction and rule" (seed: Int) {
+  slots = play(seed, [])
+  expect slots.size == 10 and slots.all(slot => slot.revises is none)
+  expect Set.of(slots.map(slot => slot.plan.junction)).size == Junction.all.size
+  expect Set.of(slots.flat_map(slot => copy slot.plan.mistakes)).size == Rule.all.size
+  expect slots.count(slot => slot.plan.mistakes.is_empty()) == 1
+}
+
+test "a miss comes back after one other scene, at another junction" (seed: Int) {
+  slots = play(seed, [1])
+  expect slots.size == 11 and slots[2].revises == :give_way
+  expect slots[2].plan.mistakes == [:give_way] and slots[2].plan.junction != :t_junction
+}
+
+test "every miss comes back, and the course is still finished" (
+  seed: Int,
+  missed: List<SceneNumber>,
+) {
+  slots = play(seed, missed.map(number => Int(number)))
+  expect slots.count(slot => slot.revises is none) == 10
+  for index, slot in slots {
+    expect slot.plan.mistakes.all(rule => slot.plan.junction.rules().has(rule))
+    if missed.any(number => number == index + 1) {
+      expect slot.plan.mistakes.all(rule => slots[index + 1..].any(later => later.revises == rule))
+    }
+  }
+}
+
+test "a swapped call is a miss, and a false alarm isn't" {
+  var rng = random.new(1)
+  var lesson = Lesson.new(edit rng)
+  for outcome in [
+    Outcome.swapped(:zebra),
+    :mistaken,
+    :repeated,
+    :caught(:lights),
+    :missed(:zebra),
+  ] {
+    lesson.record(outcome)
+  }
+
+  expect Rule.all.filter(rule => lesson.owes(rule)) == [:zebra] and lesson.scene_count() == 11
+  expect (lesson.caught(:lights), lesson.missed(:zebra), lesson.false_alarms()) == (1, 2, 1)
+}

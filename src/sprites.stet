@@ -1,15 +1,17 @@
 // Draws road users. Each carries its letter, and each vehicle an arrow to the side it will leave
 // by.
-import extra/tui { Color, Style }
+import extra/tui { Color, Run, Style }
 import ./junction { Route }
 import ./picture { Picture }
 import ./scene { Scene, User }
 
 const colors: List<u8> = [81, 210, 120, 219, 231, 147, 51, 180]
 const ink: Color = :numbered(16)
-const amber: Color = :numbered(220)
+const indicator = Style { color: :numbered(220), background: ink, bold: true, reverse: true }
 
 pub fn color_of(id: Int) -> Color { :numbered(colors[id % colors.size]) }
+
+pub fn sample_indicator() -> Run { Run { text: "↑", style: indicator } }
 
 pub fn draw_all(edit drawn: Picture, played: Scene, tick: Int) {
   for id, user in played.users { draw(edit drawn, user, id, tick) }
@@ -57,7 +59,6 @@ fn draw_body(edit drawn: Picture, route: Route, front: Int, color: Color) {
 fn draw_label(edit drawn: Picture, user: User, id: Int, half_step: Int, style: Style) {
   (column, row) = cell_at(user.route, half_step) else return
   is_turning = user.route.turn != :ahead and half_step < 2 * last_bend(user.route)
-  indicator = Style { color: amber, background: ink, bold: true, reverse: true }
   drawn.write((column, row), "{scene.letter(id)}", style)
   drawn.write(
     (column + 1, row),

@@ -1,0 +1,83 @@
+// The text beside the map: the rules while a scene runs, and the explanation after a call.
+import extra/tui { Color, Frame, Run, Style }
+import ./explain
+import ./junction { Junction }
+import ./round { Outcome, Round, Verdict }
+import ./rules { Rule }
+import ./sprites
+
+pub const columns = 29
+
+pub fn plain(text: Str) -> Run { Run { text } }
+
+pub fn strong(text: Str, color: Color = :usual) -> Run {
+  Run { text, style: Style { color, bold: true } }
+}
+
+pub fn faint(text: Str) -> Run { Run { text, style: Style { dim: true } } }
+
+// Wraps paragraphs into rows. An empty paragraph is an empty row.
+pub fn wrapped(paragraphs: [List<Run>], width: Size) -> List<List<Run>> {
+  paragraphs.flat_map(runs => if runs.is_empty() { [List<Run>()] } else { tui.wrap(runs, width) })
+}
+
+pub fn put_rows(edit frame: Frame, left: Int, top: Int, rows: [List<Run>]) {
+  for index, runs in rows { frame.put_row(left, top + index, runs) }
+}
+
+pub fn rules_at(place: Junction) -> List<List<Run>> {
+  var paragraphs: List<List<Run>> = [[strong("THE RULES HERE")]]
+  for rule in place.rules() { paragraphs.push(rule_text(rule)) }
+
+  nearness = if place is :roundabout {
+    "a quarter turn away or less"
+  } else {
+    "on or after the dots"
+  }
+
+  paragraphs.append([
+    [],
+    [
+      plain("You only have to wait if your "),
+      strong("paths cross"),
+      plain(" and the other is "),
+      strong("close"),
+      plain(": {nearness}, and not yet past."),
+    ],
+    [],
+    [
+      strong("█A→►", sprites.color_of(0)),
+      faint(" car   "),
+      strong("ooB→", sprites.color_of(1)),
+      faint(" cyclist"),
+    ],
+    [strong("☻C", sprites.color_of(2)), faint("   pedestrian")],
+    [sprites.sample_indicator(), faint("    turning: will leave")],
+    [faint("     by that side")],
+  ])
+
+  wrapped(paragraphs, columns)
+}
+
+pub fn verdict_on(current: Round, verdict: Verdict) -> List<List<Run>> {
+  var paragraphs: List<List<Run>> = [
+    [strong(explain.headline(verdict.outcome), outcome_color(verdict.outcome))],
+    [],
+    [plain(explain.reason(current, verdict))],
+  ]
+
+  if explain.rule_of(verdict) is some(rule) { paragraphs.append([[], rule_text(rule)]) }
+  if verdict.outcome is :missed(_) | :swapped(_) {
+    paragraphs.append([[], [faint("This kind will come back.")]])
+  }
+
+  wrapped(paragraphs, columns)
+}
+
+fn rule_text(rule: Rule) -> List<Run> { [strong("{rule.title}. ", :cyan), plain(rule.wording)] }
+
+table outcome_color(outcome: Outcome) -> Color {
+  :caught(_)                => :green
+  :missed(_) or :swapped(_) => :red
+  :repeated or :mistaken    => :yellow
+}

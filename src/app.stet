@@ -8,7 +8,7 @@ pub type Stage =
   | briefing
   | watching
   | naming(Int?)  // Frozen. It holds the road user who should have waited, once they're named.
-  | reviewing(Verdict)
+  | reviewing(Verdict, frame: Int)
   | finished
 
 pub type App {
@@ -26,13 +26,16 @@ pub fn App.new(seed: Int) -> App {
 }
 
 pub fn App.tick(edit self) {
-  if @stage is not :watching { return }
-  if @round.is_over() { return @next_scene() }
-  if @round.advance() is some(verdict) { @review(verdict) }
+  match @stage {
+    :watching if @round.is_over() => @next_scene()
+    :watching => if @round.advance() is some(verdict) { @review(verdict) }
+    :reviewing(verdict, frame) => @stage = :reviewing(verdict, frame + 1)
+    :briefing | :naming(_) | :finished => {}
+  }
 }
 
 pub fn App.carry_on(edit self) {
-  if @stage is :briefing | :naming(_) | :reviewing(_) { @stage = :watching }
+  if @stage is :briefing | :naming(_) | :reviewing(_, _) { @stage = :watching }
 }
 
 pub fn App.freeze(edit self) {
@@ -60,7 +63,7 @@ pub fn App.take_back_name(edit self) {
 
 fn App.review(edit self, verdict: Verdict) {
   @lesson.record(verdict.outcome)
-  @stage = :reviewing(verdict)
+  @stage = :reviewing(verdict, 0)
 }
 
 fn App.next_scene(edit self) {

@@ -29,6 +29,11 @@ pub fn Picture.mark(edit self, tile: Tile, text: Str, color: Color) {
   @write(cell_of(tile), text, Style { color })
 }
 
+pub fn Picture.has_glyph(self, tile: Tile, glyph: Char) -> Bool {
+  (column, row) = cell_of(tile)
+  index_of(column, row) is some(index) and @cells[index].glyph == glyph
+}
+
 // Colors the top or the bottom half of a cell.
 pub fn Picture.plot(edit self, column: Int, half_row: Int, color: Color) {
   row = half_row.floor_div(2)

@@ -5,6 +5,8 @@ import ./app { App }
 import ./explain
 import ./panel { faint, plain, strong }
 import ./picture
+import ./replay
+import ./round { Pair, Round, Verdict }
 import ./rules { Rule }
 import ./scene
 import ./scenery
@@ -32,7 +34,11 @@ pub fn show(edit game: App) {
 // A replay can begin by itself, so Space, which may be on its way down, doesn't end one.
 fn handle_events(edit game: App) {
   match copy game.stage {
-    :briefing | :reviewing(_) => if ui.is_pressed(:enter) { game.carry_on() }
+    :briefing => if ui.is_pressed(:enter) { game.carry_on() }
+    :reviewing(_, _) => {
+      if ui.every("replay", signals.tick_length) { game.tick() }
+      if ui.is_pressed(:enter) { game.carry_on() }
+    }
     :watching => {
       if ui.every("tick", signals.tick_length) { game.tick() }
       if ui.is_pressed(:char(' ')) { game.freeze() }
@@ -57,17 +63,17 @@ fn screen(game: App) -> Frame {
   draw_heading(edit frame, game)
 
   current = game.round
-  var drawn = scenery.draw(current.scene.junction, current.now)
-  sprites.draw_all(edit drawn, current.scene, current.now)
-  drawn.copy_to(edit frame, 0, 1)
-
-  beside = if game.stage is :reviewing(verdict) {
-    panel.verdict_on(current, verdict)
+  if game.stage is :reviewing(verdict, replay_frame) {
+    replay.draw(current, verdict, replay.shot(current, verdict, replay_frame))
+      .copy_to(edit frame, 0, 1)
+    panel.put_rows(edit frame, picture.columns + 1, 1, panel.verdict_on(current, verdict))
   } else {
-    panel.rules_at(current.scene.junction)
+    var drawn = scenery.draw(current.scene.junction, current.now)
+    sprites.draw_all(edit drawn, current.scene, current.now)
+    drawn.copy_to(edit frame, 0, 1)
+    panel.put_rows(edit frame, picture.columns + 1, 1, panel.rules_at(current.scene.junction))
   }
 
-  panel.put_rows(edit frame, picture.columns + 1, 1, beside)
   frame.put_row(1, rows - 2, prompt(game))
   frame.put_row(1, rows - 1, key_help(game))
   frame
@@ -98,9 +104,31 @@ fn prompt(game: App) -> List<Run> {
       strong(explain.describe(game.round.scene, accused), sprites.color_of(accused)),
       strong(", for whom? ", :yellow),
     ] + choices(game)
-    :reviewing(_) => []
+    :reviewing(verdict, frame) => replay_caption(game.round, verdict, frame)
     :finished => [strong("That's the end of the lesson.")]
   }
+}
+
+fn replay_caption(current: Round, verdict: Verdict, frame: Int) -> List<Run> {
+  Pair { accused, other } = verdict.pair
+  var runs: List<Run> = [
+    strong("Slow replay  "),
+    strong("── {scene.letter(accused)}  ", sprites.color_of(accused)),
+    strong("══ {scene.letter(other)}  ", sprites.color_of(other)),
+  ]
+
+  if verdict.finding != :paths_apart {
+    runs.append([
+      Run { text: replay.crossing_mark, style: replay.crossing_style },
+      plain(" paths cross  "),
+    ])
+  }
+
+  if verdict.finding is :violation(_) and replay.shot(current, verdict, frame).is_deciding {
+    runs.push(strong("This is where {scene.letter(accused)} should wait.", :yellow))
+  }
+
+  runs
 }
 
 fn choices(game: App) -> List<Run> {
@@ -126,7 +154,7 @@ fn key_help(game: App) -> List<Run> {
     :watching => [("Space", "freeze")]
     :naming(none) => [("Letter", "name them"), ("Esc", "never mind")]
     :naming(some(_)) => [("Letter", "name them"), ("Backspace", "change"), ("Esc", "never mind")]
-    :reviewing(_) => [("Enter", "carry on")]
+    :reviewing(_, _) => [("Enter", "carry on")]
     :finished => []
   }
 

@@ -62,7 +62,10 @@ test "freezing and naming the two earns credit" {
   expect player.press(" ").contains("Who should have waited?")
   shown = player.press(keys_for(violation.offender, violation.victim))
   expect shown.contains("Well spotted!") and shown.contains("Caught 1  Missed 0  Wrong 0")
-  expect player.press("\r").contains("Watch for anyone")
+  frozen_at = player.game.round.now
+  player.wait(65)
+  expect player.look().contains("This is where {scene.letter(violation.offender)} should wait.")
+  expect player.press("\r").contains("Watch for anyone") and player.game.round.now == frozen_at
 }
 
 test "a name can be taken back, and one that isn't on offer is ignored" {

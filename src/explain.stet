@@ -42,16 +42,17 @@ pub fn moment_of(current: Round, pair: Pair) -> Int {
   referee.moment_of_going(accused, place, current.now) else current.now
 }
 
+// Each line is a paragraph.
 pub fn reason(current: Round, verdict: Verdict) -> Text {
   (accused, other) = (scene.letter(verdict.pair.accused), scene.letter(verdict.pair.other))
   users = current.scene.users
   match verdict.finding {
     :violation(rule) => {
       nearness = closeness(users[verdict.pair.accused], users[verdict.pair.other], rule)
-      "{accused} should have waited for {other}. {situation(rule, accused, other)} "
+      "{accused} should have waited for {other}.\n{situation(rule, accused, other)}\n"
         + "Their paths cross, and when {accused} went, {other} was {nearness}."
     }
-    :had_priority(rule) => "It was {accused} who had priority. {situation(rule, other, accused)}"
+    :had_priority(rule) => "It was {accused} who had priority.\n{situation(rule, other, accused)}"
     :has_not_gone(_) => "{other} has priority, but {accused} hasn't gone yet, so no harm is done."
     :too_far_off(_) => {
       "{other} had priority, but when {accused} went, {other} wasn't close enough to be affected."

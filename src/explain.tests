@@ -1,6 +1,7 @@
 import ./samples { car }
 
-// At tick 100, A pulls out across B. C comes by much later, and D follows A.
+// At tick 100, A pulls out across B. C comes by much later, D follows A, and E is in the far
+// lane.
 fn reason_at(tick: Int, accused: Int, other: Int) -> Text {
   users = [
     car(:t_junction, :north, :left, 100),
@@ -17,7 +18,7 @@ fn reason_at(tick: Int, accused: Int, other: Int) -> Text {
 
 test "a violation is explained by priority, paths and closeness" {
   expect reason_at(110, 0, 1)
-    == "A should have waited for B. A had a give-way line and B had the main road. "
+    == "A should have waited for B.\nA had a give-way line and B had the main road.\n"
       + "Their paths cross, and when A went, B was on the dots."
   expect reason_at(110, 1, 0) == reason_at(110, 0, 1)
 }
@@ -27,7 +28,7 @@ test "a mistaken call is told which condition wasn't met" {
   expect reason_at(130, 0, 2).ends_with("when A went, C wasn't close enough to be affected.")
   expect reason_at(155, 3, 1) == "B had priority, and D didn't go until B was past."
   expect reason_at(130, 2, 0)
-    == "It was C who had priority. A had a give-way line and C had the main road."
+    == "It was C who had priority.\nA had a give-way line and C had the main road."
   expect reason_at(130, 0, 4) == "The paths of A and E don't cross, so neither had to wait."
   expect reason_at(130, 3, 0).ends_with("one was only following the other.")
 }

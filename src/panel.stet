@@ -27,7 +27,7 @@ pub fn put_rows(edit frame: Frame, left: Int, top: Int, rows: [List<Run>]) {
 
 pub fn rules_at(place: Junction) -> List<List<Run>> {
   var paragraphs: List<List<Run>> = [[strong("THE RULES HERE")]]
-  for rule in place.rules() { paragraphs.push(rule_text(rule)) }
+  for rule in place.rules() { paragraphs.append([rule_text(rule), []]) }
 
   nearness = if place is :roundabout {
     "a quarter turn away or less"
@@ -35,37 +35,23 @@ pub fn rules_at(place: Junction) -> List<List<Run>> {
     "on or after the dots"
   }
 
-  paragraphs.append([
-    [],
-    [
-      plain("You only have to wait if your "),
-      strong("paths cross"),
-      plain(" and the other is "),
-      strong("close"),
-      plain(": {nearness}, and not yet past."),
-    ],
-    [],
-    [
-      strong("█A→►", sprites.color_of(0)),
-      faint(" car   "),
-      strong("ooB→", sprites.color_of(1)),
-      faint(" cyclist"),
-    ],
-    [strong("☻C", sprites.color_of(2)), faint("   pedestrian")],
-    [sprites.sample_indicator(), faint("    turning: will leave")],
-    [faint("     by that side")],
+  paragraphs.push([
+    plain("You only have to wait if your "),
+    strong("paths cross"),
+    plain(" and the other is "),
+    strong("close"),
+    plain(": {nearness}, and not yet past."),
   ])
-
-  wrapped(paragraphs, columns)
+  paragraphs.push([])
+  wrapped(paragraphs + sprites.legend(), columns)
 }
 
 pub fn verdict_on(current: Round, verdict: Verdict) -> List<List<Run>> {
   var paragraphs: List<List<Run>> = [
     [strong(explain.headline(verdict.outcome), outcome_color(verdict.outcome))],
-    [],
-    [plain(explain.reason(current, verdict))],
   ]
 
+  for line in explain.reason(current, verdict).lines() { paragraphs.append([[], [plain(line)]]) }
   if explain.rule_of(verdict) is some(rule) { paragraphs.append([[], rule_text(rule)]) }
   if verdict.outcome is :missed(_) | :swapped(_) {
     paragraphs.append([[], [faint("This kind will come back.")]])

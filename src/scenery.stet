@@ -15,6 +15,8 @@ const cycle_paint: Color = :numbered(23)
 const paint: Color = :numbered(255)
 const worn_paint: Color = :numbered(246)
 
+const house_corners: List<(Int, Int)> = [(-11, -9), (-7, -8), (-2, -7), (8, -9), (-11, 7), (8, 7)]
+
 pub fn draw(place: Junction, tick: Int) -> Picture {
   var drawn = Picture.new()
   for y in -reach_y..=reach_y {
@@ -23,6 +25,8 @@ pub fn draw(place: Junction, tick: Int) -> Picture {
       drawn.write(picture.cell_of(Tile { x, y }), text, Style { color, background })
     }
   }
+
+  for corner in house_corners { draw_house(edit drawn, place, corner) }
 
   // Each lane has a route that goes ahead or left, and routes that share a lane share its markings.
   for route in place.routes().filter(route => route.turn != :right) {
@@ -41,8 +45,19 @@ fn ground(place: Junction, tile: Tile) -> (Str, Color, Color) {
     return ("░░", :numbered(244), paving)
   }
 
-  has_tree = (tile.x * tile.x * 5 + tile.x * 3 + tile.y * tile.y * 7 + tile.y).floor_mod(13) == 0
+  has_tree = (tile.x * tile.x * 5 + tile.x * tile.y * 3 + tile.y * 11).floor_mod(17) == 3
   (if has_tree { "♣ " } else { "  " }, leaves, grass)
+}
+
+// A house is three tiles wide and two high, and is only built on grass.
+fn draw_house(edit drawn: Picture, place: Junction, corner: (Int, Int)) {
+  (x, y) = corner
+  if [x, x + 1, x + 2].any(each => ground(place, Tile { x: each, y }).2 != grass) { return }
+  drawn.mark(Tile { x, y }, "▄████▄", :numbered(94))
+  drawn.write(picture.cell_of(Tile { x, y: y + 1 }), " ▪ ▪▐ ", Style {
+    color: :numbered(58),
+    background: :numbered(101),
+  })
 }
 
 fn is_road(place: Junction, tile: Tile) -> Bool {

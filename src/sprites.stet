@@ -11,7 +11,26 @@ const indicator = Style { color: :numbered(220), background: ink, bold: true, re
 
 pub fn color_of(id: Int) -> Color { :numbered(colors[id % colors.size]) }
 
-pub fn sample_indicator() -> Run { Run { text: "↑", style: indicator } }
+// A key to the shapes, a line at a time.
+pub fn legend() -> List<List<Run>> {
+  (car, cyclist) =
+    (Style { color: color_of(0), bold: true }, Style { color: color_of(1), bold: true })
+  roof = Style { ..car, background: ink, reverse: true }
+  walker = Style { color: color_of(2), background: ink, bold: true }
+  [
+    [
+      Run { text: "█", style: car },
+      Run { text: "X→", style: roof },
+      Run { text: "► car", style: car },
+    ],
+    [Run { text: "ooY→ cyclist", style: cyclist }],
+    [
+      Run { text: "☻Z", style: walker },
+      Run { text: "   pedestrian", style: Style { ..walker, background: :usual } },
+    ],
+    [Run { text: "↑", style: indicator }, Run { text: "    turning, to leave there" }],
+  ]
+}
 
 pub fn draw_all(edit drawn: Picture, played: Scene, tick: Int) {
   for id, user in played.users { draw(edit drawn, user, id, tick) }
@@ -25,8 +44,10 @@ pub fn draw(edit drawn: Picture, user: User, id: Int, tick: Int) {
   front = 2 * step - (if tick < user.arrivals[step] + user.kind.pace / 2 { 1 } else { 0 })
   style = Style { color: color_of(id), bold: true }
   match user.kind {
-    :pedestrian =>
-      drawn.write(picture.cell_of(user.route.tiles[step]), "☻{scene.letter(id)}", style)
+    :pedestrian => {
+      at = picture.cell_of(user.route.tiles[step])
+      drawn.write(at, "☻{scene.letter(id)}", Style { ..style, background: ink })
+    }
     :cyclist => {
       rider = if cell_at(user.route, front) is none { front + 1 } else { front }
       if cell_at(user.route, rider - 2) is some(at) { drawn.write(at, "oo", style) }

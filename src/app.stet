@@ -5,14 +5,16 @@ import ./lesson { Lesson }
 import ./round { Pair, Round, Verdict }
 
 pub type Stage =
+  | welcome
   | briefing
   | watching
   | naming(Int?)  // Frozen. It holds the road user who should have waited, once they're named.
   | reviewing(Verdict, frame: Int)
+  | scene_over
   | finished
 
 pub type App {
-  pub readonly stage: Stage = :briefing,
+  pub readonly stage: Stage = :welcome,
   pub readonly lesson: Lesson,
   pub readonly round: Round,
   rng: Rng,
@@ -27,15 +29,21 @@ pub fn App.new(seed: Int) -> App {
 
 pub fn App.tick(edit self) {
   match @stage {
-    :watching if @round.is_over() => @next_scene()
+    :watching if @round.is_over() => @stage = :scene_over
     :watching => if @round.advance() is some(verdict) { @review(verdict) }
     :reviewing(verdict, frame) => @stage = :reviewing(verdict, frame + 1)
-    :briefing | :naming(_) | :finished => {}
+    :welcome | :briefing | :naming(_) | :scene_over | :finished => {}
   }
 }
 
 pub fn App.carry_on(edit self) {
-  if @stage is :briefing | :naming(_) | :reviewing(_, _) { @stage = :watching }
+  match @stage {
+    :welcome => @stage = :briefing
+    :briefing | :naming(_) | :reviewing(_, _) => @stage = :watching
+    :scene_over => @next_scene()
+    :finished => self = App.new(@rng.below(Int.max_value()))
+    :watching => {}
+  }
 }
 
 pub fn App.freeze(edit self) {

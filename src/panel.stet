@@ -60,7 +60,7 @@ pub fn verdict_on(current: Round, verdict: Verdict) -> List<List<Run>> {
   wrapped(paragraphs, columns)
 }
 
-fn rule_text(rule: Rule) -> List<Run> { [strong("{rule.title}. ", :cyan), plain(rule.wording)] }
+pub fn rule_text(rule: Rule) -> List<Run> { [strong("{rule.title}. ", :cyan), plain(rule.wording)] }
 
 table outcome_color(outcome: Outcome) -> Color {
   :caught(_)                => :green

@@ -39,6 +39,8 @@ pub fn Round.new(played: Scene) -> Round {
   }
 }
 
+pub fn Round.is_clean(self) -> Bool { @violations.is_empty() }
+
 pub fn Round.is_over(self) -> Bool {
   @now >= @ends_at and @violations.all(violation => @is_dealt_with(violation))
 }

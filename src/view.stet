@@ -3,6 +3,7 @@ import extra/term_ui as ui
 import extra/tui { Frame, Run, Style }
 import ./app { App }
 import ./explain
+import ./pages
 import ./panel { faint, plain, strong }
 import ./picture
 import ./replay
@@ -15,6 +16,7 @@ import ./sprites
 
 const columns = 80
 const rows = 24
+const page_margin = 5
 
 pub fn show(edit game: App) {
   if ui.is_pressed(:char('q')) or ui.is_pressed(:char('Q')) { ui.quit() }
@@ -34,7 +36,7 @@ pub fn show(edit game: App) {
 // A replay can begin by itself, so Space, which may be on its way down, doesn't end one.
 fn handle_events(edit game: App) {
   match copy game.stage {
-    :briefing => if ui.is_pressed(:enter) { game.carry_on() }
+    :welcome | :briefing | :scene_over | :finished => if ui.is_pressed(:enter) { game.carry_on() }
     :reviewing(_, _) => {
       if ui.every("replay", signals.tick_length) { game.tick() }
       if ui.is_pressed(:enter) { game.carry_on() }
@@ -50,7 +52,6 @@ fn handle_events(edit game: App) {
         if game.can_name(id) and is_letter_pressed(scene.letter(id)) { game.name(id) }
       }
     }
-    :finished => {}
   }
 }
 
@@ -60,6 +61,23 @@ fn is_letter_pressed(letter: Char) -> Bool {
 
 fn screen(game: App) -> Frame {
   var frame = Frame.new((columns, rows))
+  match game.stage {
+    :welcome => draw_page(edit frame, pages.welcome())
+    :finished => draw_page(edit frame, pages.report(game.lesson))
+    :briefing | :watching | :naming(_) | :reviewing(_, _) | :scene_over =>
+      draw_scene(edit frame, game)
+  }
+
+  frame.put_row(1, rows - 2, prompt(game))
+  frame.put_row(1, rows - 1, key_help(game))
+  frame
+}
+
+fn draw_page(edit frame: Frame, paragraphs: [List<Run>]) {
+  panel.put_rows(edit frame, page_margin, 2, panel.wrapped(paragraphs, columns - 2 * page_margin))
+}
+
+fn draw_scene(edit frame: Frame, game: App) {
   draw_heading(edit frame, game)
 
   current = game.round
@@ -73,10 +91,6 @@ fn screen(game: App) -> Frame {
     drawn.copy_to(edit frame, 0, 1)
     panel.put_rows(edit frame, picture.columns + 1, 1, panel.rules_at(current.scene.junction))
   }
-
-  frame.put_row(1, rows - 2, prompt(game))
-  frame.put_row(1, rows - 1, key_help(game))
-  frame
 }
 
 fn draw_heading(edit frame: Frame, game: App) {
@@ -105,7 +119,9 @@ fn prompt(game: App) -> List<Run> {
       strong(", for whom? ", :yellow),
     ] + choices(game)
     :reviewing(verdict, frame) => replay_caption(game.round, verdict, frame)
-    :finished => [strong("That's the end of the lesson.")]
+    :scene_over if game.round.is_clean() => [strong("End of the scene. Nobody went out of turn.")]
+    :scene_over => [strong("End of the scene. There were no more mistakes.")]
+    :welcome | :finished => []
   }
 }
 
@@ -150,12 +166,14 @@ fn choices(game: App) -> List<Run> {
 
 fn key_help(game: App) -> List<Run> {
   keys: List<(Str, Str)> = match game.stage {
+    :welcome => [("Enter", "begin")]
     :briefing => [("Enter", "start the traffic")]
     :watching => [("Space", "freeze")]
     :naming(none) => [("Letter", "name them"), ("Esc", "never mind")]
     :naming(some(_)) => [("Letter", "name them"), ("Backspace", "change"), ("Esc", "never mind")]
     :reviewing(_, _) => [("Enter", "carry on")]
-    :finished => []
+    :scene_over => [("Enter", "go on")]
+    :finished => [("Enter", "take another lesson")]
   }
 
   (keys + [("Q", "quit")]).flat_map(((key, action)) => [strong(key), faint(" {action}   ")])

@@ -3,9 +3,10 @@ import ./referee { Violation }
 
 type Player { game: App, session: ui.Session }
 
+// A player who has got as far as the first junction.
 fn Player.new(seed: Int = 1) -> Player {
   var player = Player { game: App.new(seed), session: ui.Session.new((80, 24)) }
-  _ = player.look()
+  _ = player.press("\r")
   player
 }
 
@@ -94,4 +95,53 @@ test "the game waits while the terminal is too small to show it" {
   expect player.game.round.now == start
   _ = player.press("q")
   expect player.session.has_quit()
+}
+
+// Plays a scene to its end, by the keys. An alert player calls each violation half a second late.
+fn Player.play_scene(edit self, is_alert: Bool) -> Text {
+  _ = @press("\r")
+  violations = referee.violations(@game.round.scene)
+  while @game.stage is not :scene_over {
+    @game.tick()
+    if @game.stage is :reviewing(_, _) {
+      _ = @press("\r")
+      continue
+    }
+
+    for violation in violations {
+      if is_alert and @game.round.now == violation.moment + 5 {
+        _ = @press(" {keys_for(violation.offender, violation.victim)}\r")
+      }
+    }
+  }
+
+  ending = @look()
+  ending + @press("\r")
+}
+
+test "a player who calls everything finishes in ten scenes, and can start again" {
+  var player = Player(each(1, 2)), shown = ""
+  for _ in 0..10 { shown = player.play_scene(is_alert: true) }
+  expect shown.contains("You didn't miss a thing.") and shown.contains("Wrong calls: 0")
+  expect player.press("\r\r").contains("Caught 0") and player.game.lesson.scene_number == 1
+}
+
+test "a missed kind comes back, and is in the report" {
+  var player = Player()
+  _ = player.play_scene(is_alert: false)
+  expect player.play_scene(is_alert: true).contains("You missed this kind before: Give way.")
+  expect referee.violations(player.game.round.scene).any(violation => violation.rule == :give_way)
+  while player.game.stage is not :finished { _ = player.play_scene(is_alert: true) }
+  expect player.look().cut_text("Worth another look").1 is some(advice)
+    and advice.contains("Give way.")
+}
+
+test "any keys at any time leave the game running" (seed: Int, steps: List<(u8, u8)>) {
+  var player = Player(seed)
+  for (choice, ticks) in steps.first_items(40) {
+    events = player.session.active_events().filter(event => event is not :key(:char('q' | 'Q'), _))
+    player.session.send_event(events[choice % events.size])
+    for _ in 0..ticks { player.game.tick() }
+    expect player.look().contains("Q quit")
+  }
 }

@@ -1,0 +1,67 @@
+// The pages before and after the lesson.
+import extra/tui { Run }
+import ./lesson { Lesson }
+import ./panel { faint, plain, strong }
+import ./round
+import ./rules { Rule }
+import ./signals
+
+pub fn welcome() -> List<List<Run>> {
+  [
+    [strong("WHO SHOULD HAVE WAITED", :yellow)],
+    [],
+    [
+      plain(
+        "Traffic flows by itself, keeping left. Most road users behave, but now and then one goes out of turn."
+      ),
+    ],
+    [],
+    [
+      strong("1. "),
+      plain("Press "),
+      strong("Space"),
+      plain(
+        " within {signals.tick_length * round.time_to_call} of seeing it, to freeze the scene."
+      ),
+    ],
+    [strong("2. "), plain("Type the letter of the one who should have waited.")],
+    [strong("3. "), plain("Type the letter of the one they should have waited for.")],
+    [],
+    [plain("It's only a violation if all three of these are true:")],
+    [],
+    [
+      strong("   Paths     ", :cyan),
+      plain("They cross or merge. Arrows show where each will leave."),
+    ],
+    [strong("   Priority  ", :cyan), plain("A rule beside the map gives it to the other one.")],
+    [
+      strong("   Close     ", :cyan),
+      plain("The other has reached the dots ···· and isn't yet past."),
+    ],
+    [],
+    [
+      plain(
+        "A scene may have no mistakes, or several. Any kind that you miss will come back in a later scene."
+      ),
+    ],
+  ]
+}
+
+pub fn report(done: Lesson) -> List<List<Run>> {
+  var rows: List<List<Run>> = [
+    [strong("HOW YOU DID", :yellow)],
+    [],
+    [faint("Rule            Caught  Missed")],
+  ]
+  for rule in Rule.all {
+    (caught, missed) = (done.caught(rule), done.missed(rule))
+    counts = "{caught}".pad_start(8) + "{missed}".pad_start(8)
+    rows.push([strong(rule.title.pad_end(14), :cyan), plain(counts)])
+  }
+
+  rows.append([[], [plain("Wrong calls: {done.false_alarms()}")], []])
+  weak = Rule.all.filter(rule => done.missed(rule) > 0)
+  if weak.is_empty() { return rows + [[strong("You didn't miss a thing.", :green)]] }
+  rows.push([strong("Worth another look")])
+  rows + weak.map(rule => panel.rule_text(rule))
+}

@@ -21,7 +21,7 @@ pub fn welcome() -> List<List<Run>> {
       plain("Press "),
       strong("Space"),
       plain(
-        " within {signals.tick_length * round.time_to_call} of seeing it, to freeze the scene."
+        " within {(signals.tick_length * round.time_to_call).seconds()} seconds of seeing it, to freeze the scene."
       ),
     ],
     [strong("2. "), plain("Type the letter of the one who should have waited.")],

@@ -36,7 +36,7 @@ pub fn rules_at(place: Junction) -> List<List<Run>> {
   }
 
   paragraphs.push([
-    plain("You only have to wait if your "),
+    plain("It's a violation if their "),
     strong("paths cross"),
     plain(" and the other is "),
     strong("close"),

@@ -7,7 +7,7 @@ pub table Rule | title: Str      | wording: Str {
   zebra        | "Zebra"         | "Traffic waits for people crossing or about to."
   roundabout   | "Roundabout"    | "Wait to enter for traffic on the ring."
   cycle_lane   | "Cycle lane"    | "Turning left, wait for cyclists beside you."
-  lights       | "Lights"        | "Red waits for green, on wheels or on foot."
+  lights       | "Lights"        | "Always stop at red. Green has priority, on wheels or on foot."
 }
 
 // Where the signs, the markings and the lights leave a road user.

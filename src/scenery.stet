@@ -45,7 +45,7 @@ fn ground(place: Junction, tile: Tile) -> (Str, Color, Color) {
     return ("░░", :numbered(244), paving)
   }
 
-  has_tree = (tile.x * tile.x * 5 + tile.x * tile.y * 3 + tile.y * 11).floor_mod(17) == 3
+  has_tree = (tile.x * tile.x * 5 + tile.x * tile.y * 3 + tile.y * tile.y * 7).floor_mod(17) == 3
   (if has_tree { "♣ " } else { "  " }, leaves, grass)
 }
 

@@ -11,23 +11,17 @@ const indicator = Style { color: :numbered(220), background: ink, bold: true, re
 
 pub fn color_of(id: Int) -> Color { :numbered(colors[id % colors.size]) }
 
+// The colors are pale, so off the map they need their own dark background.
+pub fn name_style(id: Int) -> Style { Style { color: color_of(id), background: ink, bold: true } }
+
 // A key to the shapes, a line at a time.
 pub fn legend() -> List<List<Run>> {
-  (car, cyclist) =
-    (Style { color: color_of(0), bold: true }, Style { color: color_of(1), bold: true })
-  roof = Style { ..car, background: ink, reverse: true }
-  walker = Style { color: color_of(2), background: ink, bold: true }
+  car = name_style(0)
+  roof = Run { text: "X→", style: Style { ..car, reverse: true } }
   [
-    [
-      Run { text: "█", style: car },
-      Run { text: "X→", style: roof },
-      Run { text: "► car", style: car },
-    ],
-    [Run { text: "ooY→ cyclist", style: cyclist }],
-    [
-      Run { text: "☻Z", style: walker },
-      Run { text: "   pedestrian", style: Style { ..walker, background: :usual } },
-    ],
+    [Run { text: "█", style: car }, roof, Run { text: "►", style: car }, Run { text: " car" }],
+    [Run { text: "ooY→", style: name_style(1) }, Run { text: " cyclist" }],
+    [Run { text: "☻Z", style: name_style(2) }, Run { text: "   pedestrian" }],
     [Run { text: "↑", style: indicator }, Run { text: "    turning, to leave there" }],
   ]
 }
@@ -46,7 +40,7 @@ pub fn draw(edit drawn: Picture, user: User, id: Int, tick: Int) {
   match user.kind {
     :pedestrian => {
       at = picture.cell_of(user.route.tiles[step])
-      drawn.write(at, "☻{scene.letter(id)}", Style { ..style, background: ink })
+      drawn.write(at, "☻{scene.letter(id)}", name_style(id))
     }
     :cyclist => {
       rider = if cell_at(user.route, front) is none { front + 1 } else { front }

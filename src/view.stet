@@ -115,8 +115,8 @@ fn prompt(game: App) -> List<Run> {
     :watching => [plain("Watch for anyone who goes out of turn.")]
     :naming(none) => [strong("Who should have waited? ", :yellow)] + choices(game)
     :naming(some(accused)) => [
-      strong(explain.describe(game.round.scene, accused), sprites.color_of(accused)),
-      strong(", for whom? ", :yellow),
+      in_color_of(accused, explain.describe(game.round.scene, accused)),
+      strong(", should have waited for? ", :yellow),
     ] + choices(game)
     :reviewing(verdict, frame) => replay_caption(game.round, verdict, frame)
     :scene_over if game.round.is_clean() => [strong("End of the scene. Nobody went out of turn.")]
@@ -128,13 +128,14 @@ fn prompt(game: App) -> List<Run> {
 fn replay_caption(current: Round, verdict: Verdict, frame: Int) -> List<Run> {
   Pair { accused, other } = verdict.pair
   var runs: List<Run> = [
-    strong("Slow replay  "),
-    strong("── {scene.letter(accused)}  ", sprites.color_of(accused)),
-    strong("══ {scene.letter(other)}  ", sprites.color_of(other)),
+    strong("Slow replay "),
+    in_color_of(accused, " ── {scene.letter(accused)} "),
+    in_color_of(other, " ══ {scene.letter(other)} "),
   ]
 
   if verdict.finding != :paths_apart {
     runs.append([
+      plain(" "),
       Run { text: replay.crossing_mark, style: replay.crossing_style },
       plain(" paths cross  "),
     ])
@@ -152,17 +153,13 @@ fn choices(game: App) -> List<Run> {
   for id, user in game.round.scene.users {
     if not game.can_name(id) { continue }
     letter = "{scene.letter(id)} "
-    runs.push(
-      if user.is_on_map(game.round.now) {
-        strong(letter, sprites.color_of(id))
-      } else {
-        faint(letter)
-      }
-    )
+    runs.push(if user.is_on_map(game.round.now) { in_color_of(id, letter) } else { faint(letter) })
   }
 
   runs
 }
+
+fn in_color_of(id: Int, text: Str) -> Run { Run { text, style: sprites.name_style(id) } }
 
 fn key_help(game: App) -> List<Run> {
   keys: List<(Str, Str)> = match game.stage {

@@ -73,7 +73,7 @@ test "a name can be taken back, and one that isn't on offer is ignored" {
   var player = Player()
   violation = player.watch_violation()
   victim = scene.letter(violation.victim)
-  expect player.press(" pz1{victim}{victim}").contains("for whom?")
+  expect player.press(" pz1{victim}{victim}").contains("should have waited for?")
   expect player.press("\x7f" + keys_for(violation.offender, violation.victim)).contains("Caught 1")
 }
 

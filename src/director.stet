@@ -31,7 +31,10 @@ const hasty_chance = 0.3
 
 pub fn stage(plan: Plan, edit rng: Rng) -> Scene {
   require plan.mistakes.size <= 2, plan.mistakes.all(rule => plan.junction.rules().has(rule))
-  claim fits(result, plan)
+  claim fairness.is_fair(result)
+  claim every rule in plan.mistakes {
+    referee.violations(result).any(violation => violation.rule == rule)
+  }
 
   loop {
     played = traffic.run(plan.junction, cast(plan, edit rng)) else continue

@@ -51,6 +51,10 @@ pub fn Lesson.scene_count(self) -> Int { @scene_number + @course.size + @debts.s
 pub fn Lesson.owes(self, rule: Rule) -> Bool { @debts.any(debt => debt.rule == rule) }
 
 pub fn Lesson.record(edit self, outcome: Outcome) {
+  claim every rule: Rule {
+    @owes(rule) == ((old self).owes(rule) or outcome == :missed(rule) or outcome == :swapped(rule))
+  }
+
   @outcomes.push(outcome)
   if outcome is :missed(rule) | :swapped(rule) and not @owes(rule) {
     @debts.push(Debt { rule, scene_number: @scene_number, junction: @slot.plan.junction })
@@ -59,6 +63,16 @@ pub fn Lesson.record(edit self, outcome: Outcome) {
 
 // Moves on to the next scene, or returns false if the lesson is over.
 pub fn Lesson.advance(edit self, edit rng: Rng) -> Bool {
+  // The lesson can't end while a kind of mistake is owed, and only a scene with it pays the debt.
+  claim every rule: Rule {
+    if (old self).owes(rule) { result and (@owes(rule) or @slot.plan.mistakes.has(rule)) }
+  }
+
+  // It does move on, and adds no scenes of its own, so a player who misses nothing gets to the end.
+  claim @scene_count() == (old self).scene_count()
+  claim result == (old @scene_number < @scene_count())
+  claim if result { @scene_number == old @scene_number + 1 }
+
   if @is_revision_due() {
     debt = @debts.remove(0)
     plan = Plan { junction: junction_for(debt, edit rng), mistakes: [debt.rule] }

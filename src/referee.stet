@@ -27,8 +27,30 @@ pub fn deciding_rule(user: User, other: User, place: Meeting, tick: Int) -> Rule
   rules.must_wait(user.party(place.own, tick), other.party(place.other, tick))
 }
 
+// The paths conflict, `accused` has gone, and just before that `other` had priority and was close.
+pub spec fn takes_right_of_way(accused: User, other: User, now: Int) -> Bool {
+  place = meeting.between(accused.route, other.route) else return false
+  went = accused.arrivals[place.own.line.step]
+  went <= now
+    and deciding_rule(accused, other, place, went - 1) is not none
+    and other.close_from(place.other) <= other.step_at(went - 1) < other.clear_from(place.other)
+}
+
 // Judges whether `accused` has taken `other`'s right of way, in what was shown up to `now`.
 pub fn judge(accused: User, other: User, now: Int) -> Finding {
+  claim (result is :violation(_)) == takes_right_of_way(accused, other, now)
+
+  // Nobody is blamed over a path that they never touch, or for something they haven't done yet.
+  claim if result is :violation(_) {
+    accused.route.tiles.any(tile => other.route.tiles.has(tile))
+      and accused.route.lines.any(line => accused.arrivals.get(line.step) is some(at) and at <= now)
+  }
+
+  // Freezing the scene a little later never turns a violation into something else.
+  claim every later: Int {
+    if result is :violation(_) and later >= now { takes_right_of_way(accused, other, later) }
+  }
+
   place = meeting.between(accused.route, other.route) else return :paths_apart
   going = moment_of_going(accused, place, now)
   moment = going else now

@@ -47,6 +47,11 @@ pub fn Round.is_over(self) -> Bool {
 
 // Runs the scene on by a tick, unless it's too late to call a violation. Then it reveals that one.
 pub fn Round.advance(edit self) -> Verdict? {
+  claim every each: Pair {
+    @is_settled(each)
+      == ((old self).is_settled(each) or (result is some(shown) and shown.pair == each))
+  }
+
   late = @violations.find_where(violation => {
     @now >= violation.moment + time_to_call and not @is_dealt_with(violation)
   })
@@ -64,6 +69,22 @@ pub fn Round.advance(edit self) -> Verdict? {
 
 // The player says who should have waited for whom.
 pub fn Round.call(edit self, pair: Pair) -> Verdict {
+  // Every real violation earns credit, unless it has been credited or revealed already.
+  claim (result.outcome is :caught(_))
+    == (referee.takes_right_of_way(@scene.users[pair.accused], @scene.users[pair.other], @now)
+      and not (old self).is_settled(pair))
+  claim if result.outcome is :caught(_) { @is_settled(pair) }
+  claim every each: Pair {
+    if (old self).is_settled(each) { @is_settled(each) }
+  }
+
+  // Nothing is settled without the player being told, so no violation is quietly lost.
+  claim every each: Pair {
+    if @is_settled(each) and not (old self).is_settled(each) {
+      result.pair == each and result.outcome is :caught(_) | :swapped(_)
+    }
+  }
+
   finding = @judge(pair)
   if finding is :violation(rule) {
     if @is_settled(pair) { return Verdict { outcome: :repeated, pair, finding } }

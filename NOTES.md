@@ -14,3 +14,18 @@
 4. Everything that I need to judge a violation was on the screen before it happened.
 5. A kind of mistake that I missed comes back before the lesson ends.
 6. Road users who aren't making a mistake keep to the rules, and nobody drives through anybody.
+
+## Other rules that a player would notice
+- Amber counts as red. Careless road users only pass a red light when it takes someone's right of
+  way, since that's the only thing that can be called.
+- Following in the same lane is never a conflict.
+- No scene has right turns from opposite sides, except at a roundabout, as no rule decides those.
+- If one move wrongs several people, naming any of them catches it, and each further one earns
+  credit too. If it's missed, it's shown once for each rule that it broke.
+- Naming the right two the wrong way round counts as a miss, since the replay gives the answer.
+- Any other wrong call is counted and explained, and a real violation can still be caught after it.
+- Anyone who has appeared in the scene can be named, even after they've left.
+- A missed kind comes back after at least one other scene, while the ten last, and at another
+  junction if its rule applies at one. If it's missed again it comes back again, with no limit.
+- One of the ten scenes has no planned mistake, and the last two may have two.
+- The game pauses while the terminal is too small.

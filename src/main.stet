@@ -7,6 +7,7 @@ import screen_io { ScreenIo }
 import terminal
 import extra/term_ui as ui
 import ./app { App }
+import ./pages
 import ./view
 
 // Watch the traffic, and stop it when somebody takes another's right of way.
@@ -39,6 +40,12 @@ fn main() -> u8 {
   var app = App.new(options.seed else Random.below(Int.max_value()))
   ending = run_on_screen(edit app) catch e {
     return io.report(1, "waited: can't use the terminal: {e}")
+  }
+
+  // A lesson lasts for as long as mistakes are missed, so someone who stops early gets a report
+  // too.
+  if ending is :quit and not app.lesson.outcomes.is_empty() {
+    for runs in pages.report(app.lesson) { Console.print(runs.map(run => run.text).join("")) }
   }
 
   match ending {

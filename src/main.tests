@@ -19,6 +19,13 @@ test "q quits, and the terminal is put back" {
   expect Stdout.out.contains("T-junction")
 }
 
+test "quitting partway prints the report so far" {
+  run_as_written()
+  Stdin.after(1s, "\r\r")
+  Stdin.after(90s, "q")
+  expect main() == 0 and Stdout.out.contains("Worth another look\n")
+}
+
 test "Ctrl-C isn't a success" {
   run_as_written()
   Stdin.after(1s, "\x03")

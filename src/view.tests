@@ -145,3 +145,9 @@ test "any keys at any time leave the game running" (seed: Int, steps: List<(u8, 
     expect player.look().contains("Q quit")
   }
 }
+
+test "the report has room for every rule to have been missed" {
+  var done = App.new(1).lesson
+  for rule in Rule.all { done.record(:missed(rule)) }
+  expect panel.wrapped(pages.report(done), columns - 2 * page_margin).size <= rows - 4
+}

@@ -1,6 +1,6 @@
 // Types into the built program, PROGRAM, on a terminal of its own, and checks what it draws.
 //
-// Keep this to starting, a key or two and quitting. Test whole screens with a ui.Session.
+// It watches the first scene, which always has a mistake, until that is missed, and then quits.
 import exec
 import net
 import settings
@@ -25,7 +25,6 @@ fn main() {
     input_permit: exec.any_input(),
   }
 
-  // To pass arguments, write "{program} ARG" in place of `program`.
   :started(child) = exec.start(program, options) else panic("it didn't start")
   terminal = Exec.stream(child, :input) else panic("it has no terminal")
   var screen = tui.Pane.new(80, 24, 0)
@@ -34,6 +33,11 @@ fn main() {
   wait_for(terminal, edit screen, "THE RULES HERE")
   terminal.add("\r ".bytes)
   wait_for(terminal, edit screen, "Who should have waited?")
+  terminal.add("\x1b".bytes)
+  for text in ["Watch for anyone", "You missed one", "should have waited for", "should wait."] {
+    wait_for(terminal, edit screen, text)
+  }
+
   terminal.add("q".bytes)
 
   // Read to the end, since it can't end while the terminal's buffer is full.

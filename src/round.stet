@@ -29,6 +29,8 @@ pub type Round {
 }
 
 pub fn Round.new(played: Scene) -> Round {
+  claim every each: Pair { not result.is_settled(each) }
+
   starts_at = played.users.map(user => user.arrivals[0]).min() else panic("the scene is empty")
   goings = played.users.flat_map(user => user.route.lines.map(line => user.arrivals[line.step]))
   Round {

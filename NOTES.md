@@ -18,6 +18,9 @@
 ## Other rules that a player would notice
 - Amber counts as red. Careless road users only pass a red light when it takes someone's right of
   way, since that's the only thing that can be called.
+- Each road user is judged at their own line and moment of going. If that gives priority to each of
+  two in turn, because the lights changed or their paths meet at two entries of a roundabout, the
+  verdict says so and names neither, unless it's a violation.
 - Following in the same lane is never a conflict.
 - No scene has right turns from opposite sides, except at a roundabout, as no rule decides those.
 - If one move wrongs several people, naming any of them catches it, and each further one earns

@@ -30,7 +30,7 @@ pub table headline(outcome: Outcome) -> Str {
 pub fn rule_of(verdict: Verdict) -> Rule? {
   match verdict.finding {
     :violation(rule) | :had_priority(rule) | :has_not_gone(rule) => rule
-    :too_far_off(rule) | :already_past(rule) => rule
+    :too_far_off(rule) | :already_past(rule) | :took_turns(rule) => rule
     :paths_apart | :no_priority => none
   }
 }
@@ -58,6 +58,15 @@ pub fn reason(current: Round, verdict: Verdict) -> Text {
       "{other} had priority, but when {accused} went, {other} wasn't close enough to be affected."
     }
     :already_past(_) => "{other} had priority, and {accused} didn't go until {other} was past."
+    :took_turns(rule) => {
+      cause = if rule is :roundabout {
+        "Their paths meet at two entries, and each entry is judged by itself."
+      } else {
+        "The lights changed, so they had priority at different times."
+      }
+
+      "{cause}\n{defense(current, verdict.pair)}"
+    }
     :no_priority => "Their paths cross, but no rule gave either of them priority at that moment."
     :paths_apart => {
       if users[verdict.pair.accused].route.tiles[0] == users[verdict.pair.other].route.tiles[0] {
@@ -66,6 +75,19 @@ pub fn reason(current: Round, verdict: Verdict) -> Text {
         "The paths of {accused} and {other} don't cross, so neither had to wait."
       }
     }
+  }
+}
+
+// Why someone who took turns with the other did them no wrong.
+fn defense(current: Round, pair: Pair) -> Text {
+  (accused, other) = (scene.letter(pair.accused), scene.letter(pair.other))
+  users = current.scene.users
+  match referee.judge_going(users[pair.accused], users[pair.other], current.now) {
+    :had_priority(_) => "{accused} had a green light."
+    :has_not_gone(_) => "{accused} hasn't gone yet, so no harm is done."
+    :too_far_off(_) => "When {accused} went, {other} wasn't close enough to be affected."
+    :already_past(_) => "{accused} didn't go until {other} was past."
+    :violation(_) | :paths_apart | :no_priority | :took_turns(_) => panic("they didn't take turns")
   }
 }
 

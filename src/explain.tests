@@ -1,4 +1,5 @@
-import ./samples { car }
+import ./junction { Junction }
+import ./samples { car, passing, route, staged }
 
 // At tick 100, A pulls out across B. C comes by much later, D follows A, and E is in the far
 // lane.
@@ -10,7 +11,11 @@ fn reason_at(tick: Int, accused: Int, other: Int) -> Text {
     car(:t_junction, :north, :right, 150),
     car(:t_junction, :east, :ahead, 100),
   ]
-  var current = Round.new(Scene { junction: :t_junction, users })
+  reason_in(Scene { junction: :t_junction, users }, tick, accused, other)
+}
+
+fn reason_in(played: Scene, tick: Int, accused: Int, other: Int) -> Text {
+  var current = Round.new(played)
   while current.now < tick { _ = current.advance() }
   verdict = current.call(Pair { accused, other })
   reason(current, verdict)
@@ -31,6 +36,51 @@ test "a mistaken call is told which condition wasn't met" {
     == "It was C who had priority.\nA had a give-way line and C had the main road."
   expect reason_at(130, 0, 4) == "The paths of A and E don't cross, so neither had to wait."
   expect reason_at(130, 3, 0).ends_with("one was only following the other.")
+}
+
+test "if one goes on WALK and the other later on GO, neither is said to have been in the wrong" {
+  walker = passing(:pedestrian, route(:pelican, :north, :ahead, :footpath), 200)
+  played = Scene { junction: :pelican, users: [car(:pelican, :west, :ahead, 260), walker] }
+  changed = "The lights changed, so they had priority at different times.\n"
+  expect reason_in(played, 270, 0, 1) == changed + "A had a green light."
+  expect reason_in(played, 270, 1, 0) == changed + "B had a green light."
+}
+
+test "two who pass each other's entries to a roundabout aren't each told to wait" {
+  users = [car(:roundabout, :north, :right, 100), car(:roundabout, :south, :right, 180)]
+  played = Scene { junction: :roundabout, users }
+  twice = "Their paths meet at two entries, and each entry is judged by itself.\n"
+  expect reason_in(played, 179, 1, 0) == twice + "B hasn't gone yet, so no harm is done."
+  expect reason_in(played, 190, 1, 0) == twice + "B didn't go until A was past."
+  expect reason_in(played, 190, 0, 1)
+    == twice + "When A went, B wasn't close enough to be affected."
+}
+
+// Whether the words on this call give priority to the road user `id`.
+fn gives_priority(current: Round, pair: Pair, id: Int) -> Bool {
+  var tried = copy current
+  verdict = tried.call(pair)
+  (words, name) = (reason(tried, verdict), scene.letter(id))
+  [
+    "waited for {name}.",
+    "{name} who had priority",
+    "{name} had priority",
+    "{name} has priority",
+  ].any(phrase => words.contains(phrase))
+}
+
+test "the words on a pair never give priority to both" (place: Junction, seed: Int) {
+  played = staged(place, seed)
+  var current = Round.new(played)
+  while not current.is_over() {
+    if current.advance() is not none or current.now % 100 != 0 { continue }
+    for one in 0..played.users.size {
+      for other in 0..one {
+        calls = [Pair { accused: one, other }, Pair { accused: other, other: one }]
+        expect [one, other].any(id => not calls.any(pair => gives_priority(current, pair, id)))
+      }
+    }
+  }
 }
 
 test "a road user is described by kind and turn" {

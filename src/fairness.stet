@@ -30,7 +30,7 @@ fn is_plain(scene: Scene, violation: Violation) -> Bool {
 
 // Whether `user` went lawfully, but so near `other` that it would look like a violation.
 fn is_near_miss(user: User, other: User) -> Bool {
-  if referee.judge(user, other, Int.max_value()) is not :too_far_off(_) { return false }
+  if referee.judge_going(user, other, Int.max_value()) is not :too_far_off(_) { return false }
   place = meeting.between(user.route, other.route) else panic("a finding has no place")
   went = user.arrivals[place.own.line.step]
   other.step_at(went) >= max(other.close_from(place.other) - 1, 0) or is_held_up(other, user, place)

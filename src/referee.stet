@@ -12,6 +12,7 @@ pub type Finding =
   | has_not_gone(Rule)
   | too_far_off(Rule)
   | already_past(Rule)
+  | took_turns(Rule)  // No violation, and priority wasn't with the same one throughout.
 
 // `moment` is the tick that was judged: the last one before the offender went over the line.
 pub data Violation { offender: Int, victim: Int, rule: Rule, moment: Int }
@@ -36,6 +37,17 @@ pub spec fn takes_right_of_way(accused: User, other: User, now: Int) -> Bool {
     and other.close_from(place.other) <= other.step_at(went - 1) < other.clear_from(place.other)
 }
 
+// The finding tells the player that the accused had to wait, whether or not they did.
+spec fn says_accused_waits(finding: Finding) -> Bool {
+  finding is :violation(_) | :has_not_gone(_) | :too_far_off(_) | :already_past(_)
+}
+
+// Naming two road users one way round, and then the other, tells each to wait for the other.
+pub spec fn contradict(finding: Finding, reversed: Finding) -> Bool {
+  (says_accused_waits(finding) and says_accused_waits(reversed))
+    or (finding is :had_priority(_) and reversed is :had_priority(_))
+}
+
 // Judges whether `accused` has taken `other`'s right of way, in what was shown up to `now`.
 pub fn judge(accused: User, other: User, now: Int) -> Finding {
   claim (result is :violation(_)) == takes_right_of_way(accused, other, now)
@@ -50,6 +62,30 @@ pub fn judge(accused: User, other: User, now: Int) -> Finding {
   claim every later: Int {
     if result is :violation(_) and later >= now { takes_right_of_way(accused, other, later) }
   }
+
+  // Each is judged at their own line and moment. In between, the lights can change, or the two can
+  // come round to another entry of a roundabout.
+  finding = judge_going(accused, other, now)
+  match (finding, judge_going(other, accused, now)) {
+    (:had_priority(rule), :had_priority(_)) => :took_turns(rule)
+    (
+      :has_not_gone(rule) | :too_far_off(rule) | :already_past(rule),
+      :violation(_) | :has_not_gone(_) | :too_far_off(_) | :already_past(_),
+    ) => :took_turns(rule)
+    else => finding
+  }
+}
+
+// The two verdicts on a pair agree on who had to wait, unless each really did wrong the other.
+pub proof fn verdicts_agree(one: User, other: User, now: Int) {
+  claim if judge(one, other, now) returns finding and judge(other, one, now) returns reversed {
+    contradict(finding, reversed) == (finding is :violation(_) and reversed is :violation(_))
+  }
+}
+
+// Looks only at how things stood when `accused` went, or stand now if they haven't gone.
+pub fn judge_going(accused: User, other: User, now: Int) -> Finding {
+  claim (result is :violation(_)) == takes_right_of_way(accused, other, now)
 
   place = meeting.between(accused.route, other.route) else return :paths_apart
   going = moment_of_going(accused, place, now)
@@ -75,7 +111,7 @@ pub fn violations(scene: Scene) -> List<Violation> {
   var found = List<Violation>()
   for offender, accused in scene.users {
     for victim, other in scene.users {
-      if judge(accused, other, Int.max_value()) is :violation(rule) {
+      if judge_going(accused, other, Int.max_value()) is :violation(rule) {
         place = meeting.between(accused.route, other.route) else panic("a violation has no place")
         moment = accused.arrivals[place.own.line.step] - 1
         found.push(Violation { offender, victim, rule, moment })

@@ -1,8 +1,9 @@
 // Road users and scenes that are built by hand, for the tests of several modules.
 import random
+import ./director { Plan }
 import ./grid { Heading, Turn }
 import ./junction { Junction, Route, Way }
-import ./scene { Kind, User }
+import ./scene { Kind, Scene, User }
 import ./traffic { Entrant, Habit }
 
 pub fn route(place: Junction, heading: Heading, turn: Turn, way: Way = :road) -> Route {
@@ -37,4 +38,11 @@ pub fn crowd(place: Junction, seed: Int, has_bad_habits: Bool) -> List<Entrant> 
     habit = if has_bad_habits { habits[rng.below(3)] } else { :careful }
     Entrant { kind, route, starts_at: rng.below(200), habit }
   })
+}
+
+// A scene such as the game shows, with up to two planned mistakes.
+pub fn staged(place: Junction, seed: Int) -> Scene {
+  var rng = random.new(seed)
+  mistakes = rng.sample(place.rules(), rng.between(0, min(place.rules().size, 2)))
+  director.stage(Plan { junction: place, mistakes }, edit rng)
 }

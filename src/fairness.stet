@@ -11,8 +11,28 @@ const notice_ticks = 15
 const close_ticks = 3
 
 pub fn is_fair(scene: Scene) -> Bool {
+  // Wherever the scene is frozen, no two road users are each told to wait for the other.
+  claim every one in scene.users {
+    every other in scene.users {
+      every now: Int {
+        if result
+            and referee.judge(one, other, now) returns finding
+            and referee.judge(other, one, now) returns reversed {
+          not referee.contradict(finding, reversed)
+        }
+      }
+    }
+  }
+
   referee.violations(scene).all(violation => is_plain(scene, violation))
     and not scene.users.any(user => scene.users.any(other => is_near_miss(user, other)))
+    and not scene.users.any(user => scene.users.any(other => wrong_each_other(user, other)))
+}
+
+// One goes on red, the lights change, and the other goes on red before the first is past.
+fn wrong_each_other(one: User, other: User) -> Bool {
+  referee.judge_going(one, other, Int.max_value()) is :violation(_)
+    and referee.judge_going(other, one, Int.max_value()) is :violation(_)
 }
 
 fn is_plain(scene: Scene, violation: Violation) -> Bool {

@@ -1,12 +1,8 @@
-import ./samples { car }
+import ./samples { car, passing, route, stopping }
 
 // A car pulls out at tick 100, across one that is due at the junction at `due`.
 fn pulling_out(due: Int, stop_ticks: Int) -> Scene {
-  var other = car(:t_junction, :west, :ahead, due)
-  for edit arrival in other.arrivals {
-    if arrival >= due { arrival += stop_ticks }
-  }
-
+  other = stopping(car(:t_junction, :west, :ahead, due), due, stop_ticks)
   Scene { junction: :t_junction, users: [car(:t_junction, :north, :right, 100), other] }
 }
 
@@ -23,12 +19,17 @@ test "going first is fair if the other was plainly far off" {
 
 test "a violation isn't fair if the lights have only just changed" {
   for (tick, is_expected) in [(130, false), (150, true)] {
-    var victim = car(:traffic_lights, :north, :ahead, tick + 3)
-    for edit arrival in victim.arrivals {
-      if arrival >= tick + 3 { arrival += 20 }
-    }
-
+    victim = stopping(car(:traffic_lights, :north, :ahead, tick + 3), tick + 3, 20)
     users = [car(:traffic_lights, :east, :ahead, tick), victim]
     expect is_fair(Scene { junction: :traffic_lights, users }) == is_expected
   }
+}
+
+test "a scene isn't fair if two road users wrong each other, however plainly" {
+  walker = stopping(passing(:pedestrian, route(:pelican, :north, :ahead, :footpath), 85), 86, 100)
+  driver = stopping(car(:pelican, :east, :ahead, 88), 88, 60)
+  played = Scene { junction: :pelican, users: [walker, driver] }
+  found = referee.violations(played)
+  expect found.map(violation => violation.offender) == [0, 1]
+  expect found.all(violation => is_plain(played, violation)) and not is_fair(played)
 }

@@ -22,6 +22,11 @@ pub fn car(place: Junction, heading: Heading, turn: Turn, goes: Int) -> User {
   passing(:car, route(place, heading, turn), goes)
 }
 
+// The same road user, who stands still for a while in place of moving at tick `from` or after.
+pub fn stopping(take user: User, from: Int, ticks: Int) -> User {
+  User { ..user, arrivals: user.arrivals.map(at => if at >= from { at + ticks } else { at }) }
+}
+
 // Twelve road users on any routes, who all turn up within 20 seconds.
 pub fn crowd(place: Junction, seed: Int, has_bad_habits: Bool) -> List<Entrant> {
   var rng = random.new(seed)

@@ -10,6 +10,9 @@ const notice_ticks = 15
 // How long the victim has been close before a violation.
 const close_ticks = 3
 
+// How long the one with priority has been past before a lawful move.
+pub const past_ticks = 5
+
 pub fn is_fair(scene: Scene) -> Bool {
   // Wherever the scene is frozen, no two road users are each told to wait for the other.
   claim every one in scene.users {
@@ -50,9 +53,14 @@ fn is_plain(scene: Scene, violation: Violation) -> Bool {
 
 // Whether `user` went lawfully, but so near `other` that it would look like a violation.
 fn is_near_miss(user: User, other: User) -> Bool {
-  if referee.judge_going(user, other, Int.max_value()) is not :too_far_off(_) { return false }
+  finding = referee.judge_going(user, other, Int.max_value())
+  if finding is not :too_far_off(_) | :already_past(_) { return false }
   place = meeting.between(user.route, other.route) else panic("a finding has no place")
   went = user.arrivals[place.own.line.step]
+  if finding is :already_past(_) {
+    return other.step_at(went - 1 - past_ticks) < other.clear_from(place.other)
+  }
+
   other.step_at(went) >= max(other.close_from(place.other) - 1, 0) or is_held_up(other, user, place)
 }
 

@@ -1,4 +1,5 @@
-import ./samples { car, passing, route, stopping }
+import ./junction { Junction }
+import ./samples { car, passing, route, staged, stopping }
 
 // A car pulls out at tick 100, across one that is due at the junction at `due`.
 fn pulling_out(due: Int, stop_ticks: Int) -> Scene {
@@ -15,6 +16,25 @@ test "a violation is fair if the victim was plainly close and had to stop" {
 test "going first is fair if the other was plainly far off" {
   expect is_fair(pulling_out(due: 124, stop_ticks: 0))
   expect not is_fair(pulling_out(due: 117, stop_ticks: 0))
+}
+
+test "going second is fair if the other has been past for half a second" {
+  // The one that's due at tick 75 is past at tick 99.
+  expect not is_fair(pulling_out(due: each(71..=75), stop_ticks: 0))
+  expect is_fair(pulling_out(due: 70, stop_ticks: 0))
+}
+
+test "a lawful move would be as lawful half a second sooner or later" (place: Junction, seed: Int) {
+  played = staged(place, seed)
+  for user in played.users {
+    for other in played.users {
+      if referee.judge_going(user, other, Int.max_value()) is :violation(_) { continue }
+      for shift in -5..=5 {
+        shifted = User { ..user, arrivals: user.arrivals.map(at => at + shift) }
+        expect referee.judge_going(shifted, other, Int.max_value()) is not :violation(_)
+      }
+    }
+  }
 }
 
 test "a violation isn't fair if the lights have only just changed" {

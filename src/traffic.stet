@@ -1,4 +1,5 @@
 // Moves road users through a junction, a tick at a time, and records the scene that they make.
+import ./fairness { past_ticks }
 import ./junction { Junction, Route }
 import ./meeting { Meeting }
 import ./referee
@@ -55,7 +56,10 @@ fn Traffic.can_move(self, id: Int, habit: Habit, tick: Int) -> Bool {
 
   line = user.route.lines.first_where(line => line.step == current_step(user) + 1) else return true
   if habit is :cuts_up(victim) and @can_cut_up(id, victim, tick) {
-    return not @any_met(id, (other, place) => other != victim and @is_in_the_way(other, place))
+    return not @any_met(
+      id,
+      (other, place) => other != victim and @is_in_the_way(other, place, tick),
+    )
   }
 
   if line.control is :signal(phase)
@@ -63,7 +67,7 @@ fn Traffic.can_move(self, id: Int, habit: Habit, tick: Int) -> Bool {
     return false
   }
 
-  if @any_met(id, (other, place) => @is_in_the_way(other, place)) { return false }
+  if @any_met(id, (other, place) => @is_in_the_way(other, place, tick)) { return false }
   habit is :hasty or not @any_met(id, (other, place) => @should_wait(id, other, place, tick))
 }
 
@@ -117,11 +121,11 @@ fn Traffic.is_held(self, id: Int) -> Bool {
   })
 }
 
-// Even with priority, nobody enters a junction until their way through it is clear.
-fn Traffic.is_in_the_way(self, other: Int, place: Meeting) -> Bool {
+// Even with priority, nobody enters a junction until their way through it is plainly clear.
+fn Traffic.is_in_the_way(self, other: Int, place: Meeting, tick: Int) -> Bool {
   user = @users[other]
   from = if place.other.is_on_ring() { place.other.stops_at() + 1 } else { place.other.line.step }
-  from <= current_step(user) < user.clear_from(place.other)
+  from <= current_step(user) and user.step_at(tick - 1 - past_ticks) < user.clear_from(place.other)
 }
 
 // A careful road user leaves more room than the rules ask for, so that it's never a near thing.

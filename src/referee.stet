@@ -25,6 +25,35 @@ pub fn moment_of_going(user: User, place: Meeting, now: Int) -> Int? {
 
 // The rule that makes `user` wait for `other` where they meet.
 pub fn deciding_rule(user: User, other: User, place: Meeting, tick: Int) -> Rule? {
+  // The sign or the light at each one's line decides, and amber counts as red.
+  spec lines = (place.own.line.control, place.other.line.control)
+  claim (result == :give_way) == (lines is (:give_way, :open))
+  claim (result == :zebra) == (lines is (:zebra_road, :zebra_kerb))
+  claim (result == :lights)
+    == (lines is (:signal(own), :signal(theirs))
+      and own.light(tick) is :amber | :red
+      and theirs.light(tick) is :green)
+  claim (result == :roundabout)
+    == (lines is (:ring_entry, :ring_entry)
+      and not place.own.is_on_ring()
+      and place.other.is_on_ring())
+
+  // Between two who face the same sign, or the same green light, the one who turns across waits.
+  spec are_equals = lines.0 == lines.1
+    and (lines.0 is :open | :give_way
+      or (lines.0 is :signal(phase) and phase.light(tick) is :green))
+  claim (result == :right_turn)
+    == (are_equals
+      and user.route.turn is :right
+      and other.route.turn != :right
+      and other.route.heading == user.route.heading.opposite())
+  claim (result == :cycle_lane)
+    == (are_equals
+      and user.route.turn is :left
+      and other.route.turn is :ahead
+      and other.route.way is :cycle_lane
+      and other.route.heading == user.route.heading)
+
   rules.must_wait(user.party(place.own, tick), other.party(place.other, tick))
 }
 

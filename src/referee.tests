@@ -93,6 +93,36 @@ test "one move can wrong two people" {
   ]
 }
 
+// At least one of the two isn't held by a light.
+fn is_anyone_free(place: Meeting, tick: Int) -> Bool {
+  [place.own, place.other].any(approach => {
+    :signal(phase) = approach.line.control else return true
+    phase.light(tick) is :green
+  })
+}
+
+test "wherever two paths cross, a rule that's listed there makes just one of the two wait" {
+  (site, tick) = (each(Junction.all), each(0, 100, 130))
+  users = site.routes().map(path => User { kind: :car, route: path })
+  for user in users {
+    for other in users {
+      place = meeting.between(user.route, other.route) else continue
+      seen_by_other = Meeting { ..place, own: place.other, other: place.own }
+      duties = [
+        deciding_rule(user, other, place, tick),
+        deciding_rule(other, user, seen_by_other, tick),
+      ]
+      is_undecided = site != :roundabout
+        and user.route.turn is :right
+        and other.route.turn is :right
+        and user.route.heading == other.route.heading.opposite()
+      expect duties.count(duty => duty is not none)
+        == if is_anyone_free(place, tick) and not is_undecided { 1 } else { 0 }
+      expect duties.all(duty => duty is none or site.rules().any(rule => duty == rule))
+    }
+  }
+}
+
 // What follows is a second referee, written from the words on the screen. It works from positions
 // on the map, and must not call the code that it checks.
 

@@ -20,6 +20,16 @@ pub fn between(own: Route, other: Route) -> Meeting? {
     own.tiles[found.own.meets_at] == found.tile and other.tiles[found.other.meets_at] == found.tile
   }
 
+  claim if result is some(found) {
+    own.tiles[..found.own.meets_at].all(tile => not other.tiles.has(tile))
+  }
+
+  // Each is judged at the last line that they cross on the way there.
+  claim if result is some(found) {
+    found.own.line == own.lines.last_where(line => line.step <= found.own.meets_at)
+      and found.other.line == other.lines.last_where(line => line.step <= found.other.meets_at)
+  }
+
   if own.tiles[0] == other.tiles[0] { return none }
   for step, tile in own.tiles {
     if other.tiles.find(tile) is some(other_step) {

@@ -135,8 +135,32 @@ fn finding_without_duty(accused: User, other: User, moment: Int) -> Finding {
   :had_priority(rule)
 }
 
+// The rule that one road user breaks against another, at any time in the scene.
+pub fn broken_rule(scene: Scene, offender: Int, victim: Int) -> Rule? {
+  accused = try scene.users.get(offender)
+  other = try scene.users.get(victim)
+  if judge_going(accused, other, Int.max_value()) is :violation(rule) { rule } else { none }
+}
+
 // Every violation in the scene, earliest first.
 pub fn violations(scene: Scene) -> List<Violation> {
+  // None is left out, and none is made up.
+  claim every offender in 0..scene.users.size {
+    every victim in 0..scene.users.size {
+      if broken_rule(scene, offender, victim) is not none {
+        result.any(each => each.offender == offender and each.victim == victim)
+      }
+    }
+  }
+
+  claim every each in result { broken_rule(scene, each.offender, each.victim) == each.rule }
+
+  // The time to call it starts when the offender goes over the line.
+  claim every each in result {
+    meeting.between(scene.users[each.offender].route, scene.users[each.victim].route) is some(place)
+      and scene.users[each.offender].arrivals[place.own.line.step] == each.moment + 1
+  }
+
   var found = List<Violation>()
   for offender, accused in scene.users {
     for victim, other in scene.users {

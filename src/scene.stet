@@ -25,6 +25,12 @@ pub fn letter(id: Int) -> Char { Char(letters[id]) }
 
 // The step that the user's front is on, which is -1 until they appear.
 pub fn User.step_at(self, tick: Int) -> Int {
+  claim if @arrivals.is_sorted() {
+    every step, arrival in @arrivals { (step <= result) == (arrival <= tick) }
+  }
+
+  claim -1 <= result < @arrivals.size
+
   @arrivals.partition_point(arrival => arrival <= tick) - 1
 }
 
@@ -42,9 +48,20 @@ pub fn User.footprint(self, tick: Int) -> [Tile] {
 }
 
 // The first step on which all of the user is past the meeting place.
-pub fn User.clear_from(self, approach: Approach) -> Int { approach.meets_at + @kind.length }
+pub fn User.clear_from(self, approach: Approach) -> Int {
+  claim result - approach.meets_at == if @kind is :pedestrian { 1 } else { 2 }
+
+  approach.meets_at + @kind.length
+}
 
 pub fn User.close_from(self, approach: Approach) -> Int {
+  // Close is a quarter turn on the ring, and elsewhere the dots before a line that can have
+  // priority.
+  claim if approach.is_on_ring() { result == approach.meets_at - 6 }
+  claim if approach.line.control is not :ring_entry | :zebra_road {
+    result == approach.line.step - if @kind is :pedestrian { 2 } else { 4 }
+  }
+
   approach.close_from(@kind is :pedestrian)
 }
 

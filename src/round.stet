@@ -27,9 +27,35 @@ pub type Round {
   caught: List<Pair> = [],
   revealed: List<Pair> = [],
 }
+  claim @violations == referee.violations(@scene)
+
+// The player has earned credit for this move, by naming anyone whom it wronged.
+pub spec fn Round.has_credited(self, violation: Violation) -> Bool {
+  any each in @violations {
+    is_same_move(each, violation)
+      and @caught.has(Pair { accused: each.offender, other: each.victim })
+  }
+}
+
+// The player has been shown that this move broke this rule.
+pub spec fn Round.has_shown(self, violation: Violation) -> Bool {
+  any each in @violations {
+    is_same_move(each, violation)
+      and each.rule == violation.rule
+      and @revealed.has(Pair { accused: each.offender, other: each.victim })
+  }
+}
+
+spec fn is_same_move(one: Violation, other: Violation) -> Bool {
+  one.offender == other.offender and one.moment == other.moment
+}
 
 pub fn Round.new(played: Scene) -> Round {
   claim every each: Pair { not result.is_settled(each) }
+  claim result.scene == played
+
+  // The scene starts before anyone appears.
+  claim every user in played.users { result.now < user.arrivals[0] }
 
   starts_at = played.users.map(user => user.arrivals[0]).min() else panic("the scene is empty")
   goings = played.users.flat_map(user => user.route.lines.map(line => user.arrivals[line.step]))
@@ -41,9 +67,18 @@ pub fn Round.new(played: Scene) -> Round {
   }
 }
 
-pub fn Round.is_clean(self) -> Bool { @violations.is_empty() }
+pub fn Round.is_clean(self) -> Bool {
+  claim result == referee.violations(@scene).is_empty()
+
+  @violations.is_empty()
+}
 
 pub fn Round.is_over(self) -> Bool {
+  // A scene can't end with a violation that was neither caught nor shown.
+  claim every violation in referee.violations(@scene) {
+    if result { @has_credited(violation) or @has_shown(violation) }
+  }
+
   @now >= @ends_at and @violations.all(violation => @is_dealt_with(violation))
 }
 
@@ -52,6 +87,27 @@ pub fn Round.advance(edit self) -> Verdict? {
   claim every each: Pair {
     @is_settled(each)
       == ((old self).is_settled(each) or (result is some(shown) and shown.pair == each))
+  }
+
+  claim @now == old @now + if result is none { 1 } else { 0 }
+
+  // Only a real violation is shown as missed, and only when its six seconds are up.
+  claim if result is some(shown) {
+    any each in @violations {
+      shown.pair == Pair { accused: each.offender, other: each.victim }
+        and shown.outcome == :missed(each.rule)
+        and @now - each.moment >= 60
+        and not (old self).has_credited(each)
+        and not (old self).has_shown(each)
+    }
+  }
+
+  // Waiting earns no credit, and whatever is shown is reported as a miss of its kind.
+  claim every each in @violations {
+    @has_credited(each) == (old self).has_credited(each)
+      and if @has_shown(each) != (old self).has_shown(each) {
+        result is some(shown) and shown.outcome == :missed(each.rule)
+      }
   }
 
   late = @violations.find_where(violation => {
@@ -85,6 +141,15 @@ pub fn Round.call(edit self, pair: Pair) -> Verdict {
     if @is_settled(each) and not (old self).is_settled(each) {
       result.pair == each and result.outcome is :caught(_) | :swapped(_)
     }
+  }
+
+  // Only a catch earns credit, and a call that gives an answer away is a miss of that kind.
+  claim every each in @violations {
+    if @has_credited(each) != (old self).has_credited(each) { result.outcome is :caught(_) }
+  }
+
+  claim every each in @violations {
+    if @has_shown(each) != (old self).has_shown(each) { result.outcome == :swapped(each.rule) }
   }
 
   finding = @judge(pair)

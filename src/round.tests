@@ -79,3 +79,10 @@ test "a player who calls nothing misses every rule that was broken" (place: Junc
   broken = referee.violations(played).map(violation => Outcome.missed(violation.rule))
   expect Set.of(round.run_out()) == Set.of(broken)
 }
+
+test "a scene runs on for six seconds after its last violation, even if that's been caught" {
+  users = [car(:t_junction, :north, :right, 100), car(:t_junction, :west, :ahead, 96)]
+  var round = Round.new(Scene { junction: :t_junction, users })
+  while round.now < 100 { _ = round.advance() }
+  expect round.name(0, 1) == :caught(:give_way) and round.run_out() == [] and round.now == 160
+}

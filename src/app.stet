@@ -1,8 +1,11 @@
 // The game's state, and what the player can do to it. This module knows nothing about the screen.
 import random { Rng }
 import ./director
+import ./fairness
 import ./lesson { Lesson }
+import ./referee
 import ./round { Pair, Round, Verdict }
+import ./rules { Rule }
 
 pub type Stage =
   | welcome
@@ -19,6 +22,29 @@ pub type App {
   pub readonly round: Round,
   rng: Rng,
 }
+  // The scene on the screen is fair, and has the mistakes that the lesson asked for.
+  claim fairness.is_fair(@round.scene)
+  claim every rule in @lesson.slot.plan.mistakes {
+    referee.violations(@round.scene).any(violation => violation.rule == rule)
+  }
+
+  // The player only leaves a scene once it's over, and the lesson once nothing is owed.
+  claim if @stage is :scene_over | :finished { @round.is_over() }
+  claim every rule: Rule {
+    if @stage is :finished { not @lesson.owes(rule) }
+  }
+
+  // Every miss is recorded.
+  claim every violation in referee.violations(@round.scene) {
+    if @round.has_shown(violation) { @lesson.owes(violation.rule) }
+  }
+
+// This kind of mistake is in the present scene, or is owed a later one.
+spec fn App.brings_back(self, rule: Rule) -> Bool {
+  @lesson.owes(rule) or referee.violations(@round.scene).any(violation => violation.rule == rule)
+}
+
+spec fn App.credits(self) -> Int { Rule.all.sum(rule => @lesson.caught(rule)) }
 
 pub fn App.new(seed: Int) -> App {
   var rng = random.new(seed)
@@ -28,15 +54,34 @@ pub fn App.new(seed: Int) -> App {
 }
 
 pub fn App.tick(edit self) {
+  // Waiting never cancels a second chance.
+  claim every rule: Rule {
+    if (old self).lesson.owes(rule) { @lesson.owes(rule) }
+  }
+
   match @stage {
     :watching if @round.is_over() => @stage = :scene_over
-    :watching => if @round.advance() is some(verdict) { @review(verdict) }
+    :watching => if @round.advance() is some(verdict) { @stage = review(edit @lesson, verdict) }
     :reviewing(verdict, frame) => @stage = :reviewing(verdict, frame + 1)
     :welcome | :briefing | :naming(_) | :scene_over | :finished => {}
   }
 }
 
 pub fn App.carry_on(edit self) {
+  // Any violation that wasn't caught has its kind brought back, and the lesson goes on until it is.
+  claim every violation in referee.violations((old self).round.scene) {
+    if old @stage is :scene_over and not (old self).round.has_credited(violation) {
+      @stage is :briefing and @brings_back(violation.rule)
+    }
+  }
+
+  claim every rule: Rule {
+    if (old self).lesson.owes(rule) {
+      @lesson.owes(rule)
+        or (old @stage is :scene_over and @stage is :briefing and @brings_back(rule))
+    }
+  }
+
   match @stage {
     :welcome => @stage = :briefing
     :briefing | :naming(_) | :reviewing(_, _) => @stage = :watching
@@ -58,8 +103,21 @@ pub fn App.can_name(self, id: Int) -> Bool {
 pub fn App.name(edit self, id: Int) {
   require @can_name(id)
 
+  // The second name adds to the score just when the two make a real violation that's still open.
+  claim if old @stage is :naming(some(accused)) {
+    users = @round.scene.users
+    is_real = referee.takes_right_of_way(users[accused], users[id], @round.now)
+    is_open = not (old self).round.is_settled(Pair { accused, other: id })
+    @credits() == (old self).credits() + if is_real and is_open { 1 } else { 0 }
+  }
+
+  // No call cancels a second chance.
+  claim every rule: Rule {
+    if (old self).lesson.owes(rule) { @lesson.owes(rule) }
+  }
+
   if @stage is :naming(some(accused)) {
-    @review(@round.call(Pair { accused, other: id }))
+    @stage = review(edit @lesson, @round.call(Pair { accused, other: id }))
   } else {
     @stage = :naming(id)
   }
@@ -69,12 +127,14 @@ pub fn App.take_back_name(edit self) {
   if @stage is :naming(_) { @stage = :naming(none) }
 }
 
-fn App.review(edit self, verdict: Verdict) {
-  @lesson.record(verdict.outcome)
-  @stage = :reviewing(verdict, 0)
+fn review(edit lesson: Lesson, verdict: Verdict) -> Stage {
+  lesson.record(verdict.outcome)
+  :reviewing(verdict, 0)
 }
 
 fn App.next_scene(edit self) {
+  proved require @stage is :scene_over
+
   if @lesson.advance(edit @rng) {
     @round = Round.new(director.stage(@lesson.slot.plan, edit @rng))
     @stage = :briefing

@@ -172,7 +172,7 @@ fn Round.judge(self, pair: Pair) -> Finding {
   referee.judge(@scene.users[pair.accused], @scene.users[pair.other], @now)
 }
 
-fn Round.is_settled(self, pair: Pair) -> Bool { @caught.has(pair) or @revealed.has(pair) }
+pub fn Round.is_settled(self, pair: Pair) -> Bool { @caught.has(pair) or @revealed.has(pair) }
 
 // One move can wrong several people. Naming any of them catches it, and if it's missed, it's shown
 // once for each rule that it broke.

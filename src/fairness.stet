@@ -1,6 +1,7 @@
 // Whether a scene is fit to show. The referee draws a sharp line, and a player can't be expected to
 // see which side of it a near thing fell, so a fair scene has no near things.
-import ./meeting { Meeting }
+import ./grid { Tile }
+import ./meeting { Approach, Meeting }
 import ./referee { Violation }
 import ./scene { Scene, User }
 
@@ -12,6 +13,9 @@ const close_ticks = 3
 
 // How long the one with priority has been past before a lawful move.
 pub const past_ticks = 5
+
+// A vehicle is drawn gliding off a tile, and is clear of it this long after a move.
+const glide_ticks = 3
 
 pub fn is_fair(scene: Scene) -> Bool {
   // Wherever the scene is frozen, no two road users are each told to wait for the other.
@@ -49,6 +53,23 @@ fn is_plain(scene: Scene, violation: Violation) -> Bool {
     and referee.deciding_rule(offender, victim, place, noticed) == violation.rule
     and victim.step_at(violation.moment - close_ticks) >= victim.close_from(place.other)
     and is_held_up(victim, offender, place)
+    and are_dots_in_sight(scene, victim, place.other, noticed, violation.moment)
+}
+
+// A queue can cover the whole of a dotted stretch, and then nothing shows who is close.
+fn are_dots_in_sight(scene: Scene, victim: User, approach: Approach, from: Int, to: Int) -> Bool {
+  if approach.is_on_ring() { return true }
+  dots = victim.route.tiles[victim.close_from(approach)..approach.line.step]
+  for tick in from..=to {
+    if dots.all(tile => scene.users.any(user => hides(user, tile, tick))) { return false }
+  }
+
+  true
+}
+
+fn hides(user: User, tile: Tile, tick: Int) -> Bool {
+  user.footprint(tick).has(tile)
+    or (user.kind != :pedestrian and user.footprint(tick - glide_ticks).has(tile))
 }
 
 // Whether `user` went lawfully, but so near `other` that it would look like a violation.

@@ -37,6 +37,13 @@ test "a lawful move would be as lawful half a second sooner or later" (place: Ju
   }
 }
 
+test "a violation isn't fair if a queue hides all the dots in the victim's lane" {
+  var played = pulling_out(due: 100, stop_ticks: 30)
+  expect is_fair(played)
+  played.users.push(stopping(car(:t_junction, :west, :ahead, 112), 100, 30))
+  expect not is_fair(played)
+}
+
 test "a violation isn't fair if the lights have only just changed" {
   for (tick, is_expected) in [(130, false), (150, true)] {
     victim = stopping(car(:traffic_lights, :north, :ahead, tick + 3), tick + 3, 20)

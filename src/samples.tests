@@ -51,3 +51,10 @@ pub fn staged(place: Junction, seed: Int) -> Scene {
   mistakes = rng.sample(place.rules(), rng.between(0, min(place.rules().size, 2)))
   director.stage(Plan { junction: place, mistakes }, edit rng)
 }
+
+// The two characters by which a road user is known on the map.
+pub fn label(played: Scene, id: Int) -> Text {
+  user = played.users[id]
+  if user.kind is :pedestrian { return "☻{scene.letter(id)}" }
+  "{scene.letter(id)}{user.route.exit().arrow}"
+}

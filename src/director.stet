@@ -74,6 +74,14 @@ fn cast(plan: Plan, edit rng: Rng) -> List<Entrant> {
 
 // No rule decides between two who turn right from opposite sides, so only one side may turn right.
 fn open_routes(place: Junction, edit rng: Rng) -> List<Route> {
+  claim every one in result {
+    every other in result {
+      if place != :roundabout and one.turn is :right and other.turn is :right {
+        one.heading != other.heading.opposite()
+      }
+    }
+  }
+
   if place is :roundabout { return place.routes() }
   side = pick(Heading.all, edit rng)
 

@@ -1,3 +1,5 @@
+import ./samples
+
 fn staged(plan: Plan, seed: Int) -> Scene {
   var rng = random.new(seed)
   stage(plan, edit rng)
@@ -30,4 +32,17 @@ test "with nothing planned, most scenes are clean, but some mistakes happen by t
     .filled_by(80, seed => staged(plan, seed))
     .count(played => not referee.violations(played).is_empty())
   expect 0 < spoiled < 20
+}
+
+test "only a roundabout has right turns from opposite sides" (place: Junction, seed: Int) {
+  users = samples.staged(place, seed).users
+  sides = users.filter(user => user.route.turn is :right).map(user => user.route.heading)
+  expect place is :roundabout or not sides.any(side => sides.has(side.opposite()))
+}
+
+test "letters go by order of appearance, and there's one for each" (place: Junction, seed: Int) {
+  users = samples.staged(place, seed).users
+  expect users.map(user => user.arrivals[0]).is_sorted()
+  letters = Set.of(List.filled_by(users.size, id => scene.letter(id)))
+  expect letters.size == users.size and not letters.has('Q')
 }

@@ -1,7 +1,6 @@
 import ./grid { Tile }
 import ./junction { Junction }
-import ./samples { car, crowd, passing, route }
-import ./traffic
+import ./samples { car, mixed_scenes, passing, route }
 
 const later = 1000
 
@@ -201,16 +200,20 @@ fn model_violation(place: Junction, user: User, other: User) -> (Rule, Int)? {
   (try model_rule(place, user, other, moment), moment)
 }
 
-test "the referee agrees with a second one, in unruly traffic" (place: Junction, seed: Int) {
-  played = traffic.run(place, crowd(place, seed, has_bad_habits: true)) else return
-  var expected = List<Violation>()
-  for offender, user in played.users {
-    for victim, other in played.users {
-      if model_violation(place, user, other) is some((rule, moment)) {
-        expected.push(Violation { offender, victim, rule, moment })
+test "the referee agrees with a second one, in staged and unruly traffic" (
+  place: Junction,
+  seed: Int,
+) {
+  for played in mixed_scenes(place, seed) {
+    var expected = List<Violation>()
+    for offender, user in played.users {
+      for victim, other in played.users {
+        if model_violation(place, user, other) is some((rule, moment)) {
+          expected.push(Violation { offender, victim, rule, moment })
+        }
       }
     }
-  }
 
-  expect violations(played) == expected.sorted_by(violation => violation.moment)
+    expect violations(played) == expected.sorted_by(violation => violation.moment)
+  }
 }

@@ -3,6 +3,7 @@ import random
 import ./director { Plan }
 import ./grid { Heading, Turn }
 import ./junction { Junction, Route, Way }
+import ./meeting
 import ./scene { Kind, Scene, User }
 import ./traffic { Entrant, Habit }
 
@@ -27,11 +28,16 @@ pub fn stopping(take user: User, from: Int, ticks: Int) -> User {
   User { ..user, arrivals: user.arrivals.map(at => if at >= from { at + ticks } else { at }) }
 }
 
+// When the entrant would reach their first line, if nothing held them up.
+fn due_at(entrant: Entrant) -> Int {
+  entrant.starts_at + entrant.route.lines[0].step * entrant.kind.pace
+}
+
 // Twelve road users on any routes, who all turn up within 20 seconds.
 pub fn crowd(place: Junction, seed: Int, has_bad_habits: Bool) -> List<Entrant> {
   var rng = random.new(seed)
   routes = place.routes()
-  List.filled_by(12, _ => {
+  entrants = List.filled_by(12, _ => {
     route = routes[rng.below(routes.size)]
     kind: Kind = match route.way {
       :footpath => :pedestrian
@@ -43,6 +49,16 @@ pub fn crowd(place: Junction, seed: Int, has_bad_habits: Bool) -> List<Entrant> 
     habit = if has_bad_habits { habits[rng.below(3)] } else { :careful }
     Entrant { kind, route, starts_at: rng.below(200), habit }
   })
+
+  // At lights, a victim who's picked at random is hardly ever there at the right time.
+  entrants.map(own => {
+    if own.habit is not :cuts_up(_) or rng.chance(0.25) { return own }
+    nearest = entrants.find_min_by(other => {
+      (meeting.between(own.route, other.route) is none, (due_at(other) - due_at(own) - 20).abs())
+    })
+
+    Entrant { ..own, habit: :cuts_up(nearest else panic("the crowd is empty")) }
+  })
 }
 
 // A scene such as the game shows, with up to two planned mistakes.
@@ -50,6 +66,16 @@ pub fn staged(place: Junction, seed: Int) -> Scene {
   var rng = random.new(seed)
   mistakes = rng.sample(place.rules(), rng.between(0, min(place.rules().size, 2)))
   director.stage(Plan { junction: place, mistakes }, edit rng)
+}
+
+// A scene such as the game shows, and then a rowdier one unless it jams.
+pub fn mixed_scenes(place: Junction, seed: Int) -> List<Scene> {
+  var scenes: List<Scene> = [staged(place, seed)]
+  if traffic.run(place, crowd(place, seed, has_bad_habits: true)) is some(played) {
+    scenes.push(played)
+  }
+
+  scenes
 }
 
 // The two characters by which a road user is known on the map.

@@ -1,5 +1,5 @@
 import ./grid { Heading, Turn }
-import ./samples { crowd }
+import ./samples { crowd, mixed_scenes }
 
 fn car(heading: Heading, turn: Turn, starts_at: Int, habit: Habit = :careful) -> Entrant {
   Entrant { kind: :car, route: samples.route(:t_junction, heading, turn), starts_at, habit }
@@ -55,10 +55,58 @@ test "careful road users never break a rule or pass a red light" (place: Junctio
   }
 }
 
+test "careful road users keep to the rules among careless ones" (place: Junction, seed: Int) {
+  entrants = crowd(place, seed, has_bad_habits: true)
+  played = run(place, entrants) else return
+  expect referee.violations(played).all(violation => entrants[violation.offender].habit != :careful)
+}
+
+test "nobody passes a red or amber light unless it can be called" (seed: Int) {
+  for played in mixed_scenes(each(Junction.traffic_lights, Junction.pelican), seed) {
+    found = referee.violations(played)
+    for id, user in played.users {
+      for line in user.route.lines {
+        went = user.arrivals[line.step]
+        if line.control is :signal(phase)
+            and [went - 1, went].any(at => phase.light(at) != :green) {
+          expect found.any(violation => violation.offender == id and violation.moment == went - 1)
+        }
+      }
+    }
+  }
+}
+
 test "nobody drives through anybody, whatever their habits" (place: Junction, seed: Int) {
-  played = run(place, crowd(place, seed, has_bad_habits: true)) else return
-  for tick in Set.of(played.users.flat_map(user => copy user.arrivals)) {
-    tiles = played.users.flat_map(user => copy user.footprint(tick))
-    expect Set.of(tiles).size == tiles.size
+  for played in mixed_scenes(place, seed) {
+    for tick in Set.of(played.users.flat_map(user => copy user.arrivals)) {
+      tiles = played.users.flat_map(user => copy user.footprint(tick))
+      expect Set.of(tiles).size == tiles.size
+    }
+  }
+}
+
+test "everyone goes the whole way, in order and at no more than their pace" (
+  place: Junction,
+  seed: Int,
+) {
+  for played in mixed_scenes(place, seed) {
+    for user in played.users {
+      expect user.arrivals.size == user.route.tiles.size
+      for step in 1..user.arrivals.size {
+        expect user.arrivals[step] - user.arrivals[step - 1] >= user.kind.pace
+      }
+    }
+  }
+}
+
+// The tests on crowds skip one that jams, so they would pass if they all did.
+test "most crowds get through, and the careless ones break rules" {
+  place = each(Junction.all)
+  for has_bad_habits in [false, true] {
+    scenes = List
+      .filled_by(20, seed => run(place, crowd(place, seed, has_bad_habits)))
+      .filter_map(played => played)
+    expect scenes.size > 10
+    expect scenes.any(played => not referee.violations(played).is_empty()) == has_bad_habits
   }
 }

@@ -26,6 +26,28 @@ test "quitting partway prints the report so far" {
   expect main() == 0 and Stdout.out.contains("Worth another look\n")
 }
 
+// All that's drawn in the first ten seconds of traffic.
+fn opening(arguments: List<Text>) -> Text {
+  Env.arguments = arguments
+  before = Stdout.out.size
+  Stdin.after(1s, "\r\r")
+  Stdin.after(11s, "q")
+  expect main() == 0
+  Stdout.out[before..].utf8_lossy()
+}
+
+test "a seed gives the same traffic each time, and without one it's new each time" {
+  run_as_written()
+  expect opening(["--seed", "7"]) == opening(["--seed", "7"])
+  expect opening(["--seed", "7"]) != opening(["--seed", "8"])
+  expect opening([]) != opening([])
+}
+
+test "a seed that isn't a number is refused" {
+  Env.arguments = ["--seed", "seven"]
+  expect main() == 2 and Stdout.out.is_empty()
+}
+
 test "Ctrl-C isn't a success" {
   run_as_written()
   Stdin.after(1s, "\x03")

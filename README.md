@@ -28,26 +28,51 @@ past the place where the paths meet. On a roundabout, it means within a quarter 
 
 ## What's proved
 
-- The rules never tell each of two road users to wait for the other. They never tell anyone to wait
-  for someone at a red light, and never blame someone on a zebra or going straight on with priority.
-- The two sets of lights are never both off red.
-- The referee finds a violation exactly when the paths meet, the accused has gone, and the other had
-  priority and was close. That the paths meet is proved from their tiles. Working out who was where,
-  what sign or light they faced, and whether that's close, is only tested.
-- Naming a violation earns credit unless it has already been credited or shown, and nothing else
-  earns credit. The referee isn't told what was planned. The keys and the score line are only tested.
-- Once a miss is recorded, the lesson can't end until a scene is planned with that kind of mistake.
-  Noticing the miss and recording it are only tested.
+The proofs cover calls that return. They don't rule out a panic, and they stop short of the keys and
+the screen.
+
+- **Priority.** Each of the six rules makes someone wait exactly when it should, given the signs and
+  lights that the two face and the ways they're going. Amber counts as red. Nobody has to wait for
+  someone at a red light, and nobody on a zebra or going straight on with priority is blamed. The two
+  sets of lights are never both off red.
+- **Blame.** The referee finds a violation exactly when the paths share a tile, the accused has gone
+  over their line, and just before that the other had priority and was close. Close starts four tiles
+  before the other's line, two on foot, or six before the meeting place on a roundabout. A scene's
+  list has every violation, and nothing else. It's only tested that the routes and lines are laid out
+  as drawn, that the traffic records its moves in order, and who counts as on the ring.
+- **Agreement.** Wherever a scene is frozen, the verdicts on a pair, named one way round and the
+  other, never give priority to both. This rests on the check below that no two wrong each other.
+  The wording of the verdicts is only tested.
+- **Credit.** Naming a violation adds one to the score, unless that pair has already been credited
+  or shown, and no other call does. The referee isn't told what was planned. A violation isn't shown
+  as missed until its six seconds are up. That both of its parties can be named is only tested.
+- **Nothing is lost.** A scene can't end until each move that broke a rule has been caught, or shown
+  once for each rule that it broke. That a scene does end is only tested.
+- **Second chances.** If a move isn't caught, the lesson can't end until a later scene has a violation
+  of the same kind. When and where it comes back is only tested.
 
 ## What's checked as it runs
 
 Each scene is played out before it's shown, and is thrown away unless it has its planned mistakes
-and is fair. In a fair scene, both parties to each violation are in view for 1.5 seconds beforehand,
-the victim has to stop, and no lawful move is a near thing. That check is itself only tested, as is
-that a fair scene is always found.
+and is fair. It's proved that no scene is shown without passing that check. In a fair scene:
+
+- Both parties to each violation are in view for 1.5 seconds beforehand, under the same rule, and
+  traffic doesn't hide all the dots in the victim's lane.
+- The victim was already close, and has to stop.
+- No lawful move is a near thing. Half a second sooner or later, it would be just as lawful.
+- No two road users wrong each other.
+
+It's only tested that the check means the first three, and that a fair scene is always found.
 
 ## What's only tested
 
-The referee agrees with a second one that's written separately, on random traffic. Careful road users
-break no rule, and nobody drives through anybody. The drawing, the replay and the explanations are
-tested by example, and whole lessons are played by the keys.
+- In whole lessons, the letters, arrows, signs, lights, markings and dots that decide each violation
+  are read off the screen, without color, for the 1.5 seconds before it. No road user is drawn over a
+  sign, from any place on any route.
+- The referee agrees with a second one that's written separately, on staged scenes and random traffic.
+- Careful road users break no rule, even among careless ones, and nobody drives through anybody.
+- A red or amber light is only passed when that can be called.
+- Only a roundabout has right turns from opposite sides. Any other two paths that cross are decided
+  by a rule that's listed beside the map, unless the lights hold both.
+- `--seed` repeats the traffic. The replay and the explanations are tested by example, and whole
+  lessons are played by the keys.

@@ -5,9 +5,9 @@
   the rules are a simplified part of the Highway Code.
 - **Should missed mistakes be remembered between runs?** "Later scenes" is taken to mean later in
   the same lesson. Nothing is saved.
-- **Does rule 3 allow priority to change hands?** It does change, as the lights do. The rule is taken
-  to mean that at any one freeze, the two verdicts on a pair agree. One from earlier in the scene may
-  have named the other, as things stood then.
+- **Does rule 3 allow priority to change hands?** It does change, as the lights do. The rule is
+  taken to mean that at any one freeze, the two verdicts on a pair agree. One from earlier in the
+  scene may have named the other, as things stood then.
 
 ## Rules that must always hold
 1. Nobody is blamed unless their path crossed that of someone who had priority and was close enough
@@ -24,7 +24,7 @@
 - Each road user is judged at their own line and moment of going. If that gives priority to each of
   two in turn, because the lights changed or their paths meet at two entries of a roundabout, the
   verdict says so and names neither, unless it's a violation.
-- Nobody goes over their line until whoever was crossing their path has been past for half a second.
+- A road user who waits at a line for another goes only once they've been past for half a second.
 - Following in the same lane is never a conflict.
 - No scene has right turns from opposite sides, except at a roundabout, as no rule decides those.
 - If one move wrongs several people, naming any of them catches it, and each further one earns

@@ -33,13 +33,13 @@ the screen.
 
 - **Priority.** Each of the six rules makes someone wait exactly when it should, given the signs and
   lights that the two face and the ways they're going. Amber counts as red. Nobody has to wait for
-  someone at a red light, and nobody on a zebra or going straight on with priority is blamed. The two
-  sets of lights are never both off red.
+  someone at a red light, and nobody on a zebra or going straight on with priority is blamed. The
+  two sets of lights are never both off red.
 - **Blame.** The referee finds a violation exactly when the paths share a tile, the accused has gone
-  over their line, and just before that the other had priority and was close. Close starts four tiles
-  before the other's line, two on foot, or six before the meeting place on a roundabout. A scene's
-  list has every violation, and nothing else. It's only tested that the routes and lines are laid out
-  as drawn, that the traffic records its moves in order, and who counts as on the ring.
+  over their line, and just before that the other had priority and was close. Close starts four
+  tiles before the other's line, two on foot, or six before the meeting place on a roundabout. A
+  scene's list has every violation, and nothing else. It's only tested that the routes and lines are
+  laid out as drawn, that the traffic records its moves in order, and who counts as on the ring.
 - **Agreement.** Wherever a scene is frozen, the verdicts on a pair, named one way round and the
   other, never give priority to both. This rests on the check below that no two wrong each other.
   The wording of the verdicts is only tested.
@@ -48,8 +48,8 @@ the screen.
   as missed until its six seconds are up. That both of its parties can be named is only tested.
 - **Nothing is lost.** A scene can't end until each move that broke a rule has been caught, or shown
   once for each rule that it broke. That a scene does end is only tested.
-- **Second chances.** If a move isn't caught, the lesson can't end until a later scene has a violation
-  of the same kind. When and where it comes back is only tested.
+- **Second chances.** If a move isn't caught, the lesson can't end until a later scene has a
+  violation of the same kind. When and where it comes back is only tested.
 
 ## What's checked as it runs
 
@@ -67,9 +67,10 @@ It's only tested that the check means the first three, and that a fair scene is 
 ## What's only tested
 
 - In whole lessons, the letters, arrows, signs, lights, markings and dots that decide each violation
-  are read off the screen, without color, for the 1.5 seconds before it. No road user is drawn over a
-  sign, from any place on any route.
-- The referee agrees with a second one that's written separately, on staged scenes and random traffic.
+  are read off the screen, without color, for the 1.5 seconds before it. No road user is drawn over
+  a sign, from any place on any route.
+- The referee agrees with a second one that's written separately, on staged scenes and random
+  traffic.
 - Careful road users break no rule, even among careless ones, and nobody drives through anybody.
 - A red or amber light is only passed when that can be called.
 - Only a roundabout has right turns from opposite sides. Any other two paths that cross are decided

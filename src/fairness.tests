@@ -52,6 +52,14 @@ test "a violation isn't fair if the lights have only just changed" {
   }
 }
 
+test "a violation isn't fair if the victim's light is about to stop them anyway" {
+  // The side road's green ends at tick 215, and the victim is due three ticks after the other goes.
+  (tick, is_expected) = each((190, true), (212, false), (215, false))
+  victim = stopping(car(:traffic_lights, :north, :ahead, tick + 3), tick + 3, 380 - tick)
+  users = [car(:traffic_lights, :east, :ahead, tick), victim]
+  expect is_fair(Scene { junction: :traffic_lights, users }) == is_expected
+}
+
 test "a scene isn't fair if two road users wrong each other, however plainly" {
   walker = stopping(passing(:pedestrian, route(:pelican, :north, :ahead, :footpath), 85), 86, 100)
   driver = stopping(car(:pelican, :east, :ahead, 88), 88, 60)

@@ -1,5 +1,7 @@
 import ./junction { Junction }
+import ./onlooker { Glance }
 import ./samples { car, passing, route, staged, stopping }
+import ./scenery
 
 // A car pulls out at tick 100, across one that is due at the junction at `due`.
 fn pulling_out(due: Int, stop_ticks: Int) -> Scene {
@@ -67,4 +69,32 @@ test "a scene isn't fair if two road users wrong each other, however plainly" {
   found = referee.violations(played)
   expect found.map(violation => violation.offender) == [0, 1]
   expect found.all(violation => is_plain(played, violation)) and not is_fair(played)
+}
+
+// Whether the sign beside this approach reads GO or WALK. The map is drawn below a heading.
+fn is_shown_green(place: Junction, user: User, approach: Approach, tick: Int) -> Bool {
+  signs = Glance("\n" + scenery.draw(place, tick).text()).signs_for(user.route, approach.line)
+  signs == ["GO"] or signs == ["WALK"]
+}
+
+test "at lights, a victim is plainly on green, and is stopped by the offender" (seed: Int) {
+  site = each(Junction.traffic_lights, Junction.pelican)
+  played = staged(site, seed)
+  for violation in referee.violations(played) {
+    (offender, victim) = (played.users[violation.offender], played.users[violation.victim])
+    place = meeting.between(offender.route, victim.route) else panic("a violation has no place")
+    went = violation.moment + 1
+    for tick in went - 15..=went + 5 { expect is_shown_green(site, victim, place.other, tick) }
+
+    // While the offender is in the way, the victim stands still with nothing against them.
+    var is_stopped_on_green = false
+    for tick in went..offender.arrivals[offender.clear_from(place.own)] {
+      if victim.step_at(tick) == victim.step_at(tick - victim.kind.pace)
+          and is_shown_green(site, victim, place.other, tick) {
+        is_stopped_on_green = true
+      }
+    }
+
+    expect is_stopped_on_green
+  }
 }

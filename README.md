@@ -56,8 +56,9 @@ the screen.
 Each scene is played out before it's shown, and is thrown away unless it has its planned mistakes
 and is fair. It's proved that no scene is shown without passing that check. In a fair scene:
 
-- Both parties to each violation are in view for 1.5 seconds beforehand, under the same rule, and
-  traffic doesn't hide all the dots in the victim's lane.
+- Both parties to each violation are in view for 1.5 seconds beforehand, and traffic doesn't hide
+  all the dots in the victim's lane. Their lights don't change from then until the offender is
+  through.
 - The victim was already close, and has to stop.
 - No lawful move is a near thing. Half a second sooner or later, it would be just as lawful.
 - No two road users wrong each other.

@@ -3,6 +3,7 @@
 import ./grid { Tile }
 import ./meeting { Approach, Meeting }
 import ./referee { Violation }
+import ./rules { Rule }
 import ./scene { Scene, User }
 
 // How long the two road users and their lights are on show before a violation.
@@ -50,10 +51,20 @@ fn is_plain(scene: Scene, violation: Violation) -> Bool {
   // Someone on the first step of a route is still half off the map.
   offender.step_at(noticed) >= 1
     and victim.step_at(noticed) >= 1
-    and referee.deciding_rule(offender, victim, place, noticed) == violation.rule
+    and keeps_priority(victim, offender, place, violation.rule, noticed)
     and victim.step_at(violation.moment - close_ticks) >= victim.close_from(place.other)
     and is_held_up(victim, offender, place)
     and are_dots_in_sight(scene, victim, place.other, noticed, violation.moment)
+}
+
+// Whether `rule` favors the victim from tick `from` until the offender is through. If the lights
+// change sooner, it may be they that stop the victim.
+fn keeps_priority(victim: User, offender: User, place: Meeting, rule: Rule, from: Int) -> Bool {
+  for tick in from..offender.arrivals[offender.clear_from(place.own)] {
+    if referee.deciding_rule(offender, victim, place, tick) != rule { return false }
+  }
+
+  true
 }
 
 // A queue can cover the whole of a dotted stretch, and then nothing shows who is close.

@@ -62,13 +62,13 @@ test "a violation isn't fair if the victim's light is about to stop them anyway"
   expect is_fair(Scene { junction: :traffic_lights, users }) == is_expected
 }
 
-test "a scene isn't fair if two road users wrong each other, however plainly" {
+test "a scene isn't fair if two road users wrong each other" {
   walker = stopping(passing(:pedestrian, route(:pelican, :north, :ahead, :footpath), 85), 86, 100)
   driver = stopping(car(:pelican, :east, :ahead, 88), 88, 60)
   played = Scene { junction: :pelican, users: [walker, driver] }
   found = referee.violations(played)
   expect found.map(violation => violation.offender) == [0, 1]
-  expect found.all(violation => is_plain(played, violation)) and not is_fair(played)
+  expect wrong_each_other(walker, driver) and not is_fair(played)
 }
 
 // Whether the sign beside this approach reads GO or WALK. The map is drawn below a heading.

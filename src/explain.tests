@@ -56,6 +56,26 @@ test "two who pass each other's entries to a roundabout aren't each told to wait
     == twice + "When A went, B wasn't close enough to be affected."
 }
 
+test "someone who hasn't reached the ring isn't given priority over someone who's on it" {
+  // At tick 110, A is on the ring. B, who will come past A's entry, doesn't enter until tick 130.
+  users = [car(:roundabout, :north, :left, 100), car(:roundabout, :west, :ahead, 130)]
+  played = Scene { junction: :roundabout, users }
+  expect reason_in(played, 110, 1, 0)
+    == "Their paths meet at A's entry, and not at B's, so B didn't have to wait for A."
+  expect reason_in(played, 110, 0, 1) == "When A went, B wasn't close enough to be affected."
+  expect reason_in(played, 99, 0, 1) == "A hasn't gone yet, so no harm is done."
+}
+
+test "someone who's far from the zebra crossing isn't said to be at it" {
+  // A drives over the crossing's line at tick 100, when B is still far up the footpath.
+  walker = passing(:pedestrian, route(:zebra, :north, :ahead, :footpath), 160)
+  played = Scene { junction: :zebra, users: [car(:zebra, :east, :ahead, 60), walker] }
+  expect reason_in(played, 105, 1, 0)
+    == "B was on foot, and at a zebra crossing it's the traffic that waits."
+  expect reason_in(played, 105, 0, 1) == "When A went, B wasn't close enough to be affected."
+  expect reason_in(played, 99, 0, 1) == "A hasn't gone yet, so no harm is done."
+}
+
 // Whether the words on this call give priority to the road user `id`.
 fn gives_priority(current: Round, pair: Pair, id: Int) -> Bool {
   var tried = copy current

@@ -1,3 +1,4 @@
+import ./grid { Tile }
 import ./junction { Junction }
 import ./samples { car, passing, route, staged }
 
@@ -76,11 +77,15 @@ test "someone who's far from the zebra crossing isn't said to be at it" {
   expect reason_in(played, 99, 0, 1) == "A hasn't gone yet, so no harm is done."
 }
 
-// Whether the words on this call give priority to the road user `id`.
-fn gives_priority(current: Round, pair: Pair, id: Int) -> Bool {
+// Makes the call on a copy of the round. Returns the words, and the tick that the replay pauses at.
+fn try_call(current: Round, pair: Pair) -> (Text, Int) {
   var tried = copy current
   verdict = tried.call(pair)
-  (words, name) = (reason(tried, verdict), scene.letter(id))
+  (reason(tried, verdict), moment_of(tried, verdict.pair))
+}
+
+fn gives_priority(words: Str, id: Int) -> Bool {
+  name = scene.letter(id)
   [
     "waited for {name}.",
     "{name} who had priority",
@@ -97,7 +102,56 @@ test "the words on a pair never give priority to both" (place: Junction, seed: I
     for one in 0..played.users.size {
       for other in 0..one {
         calls = [Pair { accused: one, other }, Pair { accused: other, other: one }]
-        expect [one, other].any(id => not calls.any(pair => gives_priority(current, pair, id)))
+        verdicts = calls.map(pair => try_call(current, pair).0)
+        expect [one, other].any(id => not verdicts.any(words => gives_priority(words, id)))
+      }
+    }
+  }
+}
+
+fn is_on_ring(tile: Tile) -> Bool { max(tile.x.abs(), tile.y.abs()) == 3 }
+
+// On the crossing, or on the dots at either end of it.
+fn is_at_crossing(tile: Tile) -> Bool { tile.y.abs() <= 4 }
+
+fn has_green(user: User, tick: Int) -> Bool {
+  user.route.lines[0].control is :signal(phase) and phase.light(tick) is :green
+}
+
+// Checks what the words say of one road user against where they are at `tick`, and their light.
+fn expect_true_of(words: Str, played: Scene, id: Int, tick: Int) {
+  (user, name) = (played.users[id], scene.letter(id))
+  so_far = user.route.tiles[..user.step_at(tick) + 1]
+  if words.contains("{name} was already on the ring") {
+    expect so_far.last() is some(tile) and is_on_ring(tile)
+  }
+
+  if words.contains("{name} was on foot at the zebra") {
+    expect so_far.last() is some(tile) and is_at_crossing(tile)
+  }
+
+  if words.contains("green for {name}") or words.contains("{name} had a green light") {
+    expect has_green(user, tick)
+  }
+
+  if words.contains("lights were against {name}") { expect not has_green(user, tick) }
+
+  // These two rules only give priority to someone who has got there.
+  if gives_priority(words, id) {
+    if played.junction is :roundabout { expect so_far.any(is_on_ring) }
+    if played.junction is :zebra and user.kind is :pedestrian { expect so_far.any(is_at_crossing) }
+  }
+}
+
+test "what a verdict says of a road user is so when its replay pauses" (seed: Int) {
+  played = staged(each(Junction.roundabout, :zebra, :traffic_lights, :pelican), seed)
+  var current = Round.new(played)
+  while not current.is_over() {
+    if current.advance() is not none or current.now % 100 != 0 { continue }
+    for accused in 0..played.users.size {
+      for other in 0..played.users.size {
+        (words, tick) = try_call(current, Pair { accused, other })
+        for id in [accused, other] { expect_true_of(words, played, id, tick) }
       }
     }
   }

@@ -52,6 +52,19 @@ pub fn reason(current: Round, verdict: Verdict) -> Text {
       "{accused} should have waited for {other}.\n{situation(rule, accused, other)}\n"
         + "Their paths cross, and when {accused} went, {other} was {nearness}."
     }
+
+    // Priority on the ring or at a zebra comes from being there, and here nobody need have been.
+    :had_priority(:roundabout) => {
+      "Their paths meet at {other}'s entry, and not at {accused}'s, "
+        + "so {accused} didn't have to wait for {other}."
+    }
+    :had_priority(:zebra) => {
+      "{accused} was on foot, and at a zebra crossing it's the traffic that waits."
+    }
+    :has_not_gone(:roundabout | :zebra) | :too_far_off(:roundabout | :zebra) => {
+      defense(current, verdict.pair)
+    }
+
     :had_priority(rule) => "It was {accused} who had priority.\n{situation(rule, other, accused)}"
     :has_not_gone(_) => "{other} has priority, but {accused} hasn't gone yet, so no harm is done."
     :too_far_off(_) => {
@@ -78,7 +91,7 @@ pub fn reason(current: Round, verdict: Verdict) -> Text {
   }
 }
 
-// Why someone who took turns with the other did them no wrong.
+// Why the accused did the other no wrong, without saying who had priority.
 fn defense(current: Round, pair: Pair) -> Text {
   (accused, other) = (scene.letter(pair.accused), scene.letter(pair.other))
   users = current.scene.users
@@ -87,7 +100,7 @@ fn defense(current: Round, pair: Pair) -> Text {
     :has_not_gone(_) => "{accused} hasn't gone yet, so no harm is done."
     :too_far_off(_) => "When {accused} went, {other} wasn't close enough to be affected."
     :already_past(_) => "{accused} didn't go until {other} was past."
-    :violation(_) | :paths_apart | :no_priority | :took_turns(_) => panic("they didn't take turns")
+    :violation(_) | :paths_apart | :no_priority | :took_turns(_) => panic("there's no defense")
   }
 }
 

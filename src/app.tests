@@ -39,3 +39,18 @@ test "a miss doesn't change the rest of a seed's scenes" {
   expect careless.lesson.scene_number == 11
   expect seen.map(played => expected.has(played)) == List.filled(10, true)
 }
+
+type SceneNumber = Int where 1 <= it <= 14
+
+test "a seed gives the same ten scenes, lesson after lesson, whatever is missed" (
+  seed: Int,
+  ignored: List<SceneNumber>,
+) {
+  var alert = App.new(seed), careless = App.new(seed)
+  for _ in 0..2 {
+    is_same = alert.play_lesson([]) == careless.play_lesson(ignored.map(number => Int(number)))
+    expect is_same
+    alert.carry_on()
+    careless.carry_on()
+  }
+}

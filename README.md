@@ -9,7 +9,7 @@ scenes at seven junctions, and a further scene for each kind of mistake that you
 
     stet build
     tmp/main
-    tmp/main --seed 7    # the same scenes each time
+    tmp/main --seed 7    # the same ten scenes each time, whatever you miss
 
 It needs a UTF-8 terminal of at least 80 by 24. Color helps, but isn't needed.
 
@@ -76,5 +76,6 @@ It's only tested that the check means the first three, and that a fair scene is 
 - A red or amber light is only passed when that can be called.
 - Only a roundabout has right turns from opposite sides. Any other two paths that cross are decided
   by a rule that's listed beside the map, unless the lights hold both.
-- `--seed` repeats the traffic. The replay and the explanations are tested by example, and whole
-  lessons are played by the keys.
+- What a verdict says of someone's light, or of their being on the ring or at the zebra, is so in
+  its replay. The rest of the wording and the replay are tested by example.
+- `--seed` repeats the traffic, and whole lessons are played by the keys.

@@ -20,7 +20,8 @@ pub type App {
   pub readonly stage: Stage = :welcome,
   pub readonly lesson: Lesson,
   pub readonly round: Round,
-  rng: Rng,
+  course_rng: Rng,
+  revision_rng: Rng,  // Second chances have their own, so that a miss changes no other scene.
 }
   // The scene on the screen is fair, and has the mistakes that the lesson asked for.
   claim fairness.is_fair(@round.scene)
@@ -50,7 +51,7 @@ pub fn App.new(seed: Int) -> App {
   var rng = random.new(seed)
   first = Lesson.new(edit rng)
   round = Round.new(director.stage(first.slot.plan, edit rng))
-  App { lesson: first, round, rng }
+  App { lesson: first, round, course_rng: rng, revision_rng: random.stream(seed, 1) }
 }
 
 pub fn App.tick(edit self) {
@@ -86,7 +87,7 @@ pub fn App.carry_on(edit self) {
     :welcome => @stage = :briefing
     :briefing | :naming(_) | :reviewing(_, _) => @stage = :watching
     :scene_over => @next_scene()
-    :finished => self = App.new(@rng.below(Int.max_value()))
+    :finished => self = App.new(@course_rng.below(Int.max_value()))
     :watching => {}
   }
 }
@@ -135,8 +136,9 @@ fn review(edit lesson: Lesson, verdict: Verdict) -> Stage {
 fn App.next_scene(edit self) {
   proved require @stage is :scene_over
 
-  if @lesson.advance(edit @rng) {
-    @round = Round.new(director.stage(@lesson.slot.plan, edit @rng))
+  if @lesson.advance(edit @revision_rng) {
+    edit rng = if @lesson.slot.revises is none { @course_rng } else { @revision_rng }
+    @round = Round.new(director.stage(@lesson.slot.plan, edit rng))
     @stage = :briefing
   } else {
     @stage = :finished

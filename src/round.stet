@@ -136,6 +136,11 @@ pub fn Round.call(edit self, pair: Pair) -> Verdict {
     if (old self).is_settled(each) { @is_settled(each) }
   }
 
+  // What's explained is the referee's own finding, on the two who were named.
+  claim result.pair == pair or result.pair == Pair { accused: pair.other, other: pair.accused }
+  claim result.finding
+    == referee.judge(@scene.users[result.pair.accused], @scene.users[result.pair.other], @now)
+
   // Nothing is settled without the player being told, so no violation is quietly lost.
   claim every each: Pair {
     if @is_settled(each) and not (old self).is_settled(each) {

@@ -8,6 +8,19 @@
 - **Does rule 3 allow priority to change hands?** It does change, as the lights do. The rule is
   taken to mean that at any one freeze, the two verdicts on a pair agree. One from earlier in the
   scene may have named the other, as things stood then.
+- **Should traffic wait until a crossing is empty?** The rule on screen says that it "waits for
+  people crossing", but someone on foot is past once they've left that lane. So careful drivers
+  often cross a zebra behind someone who's still on it, and calling that is a wrong call. The
+  alternative is to count people as close until they reach the far kerb.
+- **Is someone who's already standing still "close enough to be affected"?** They're taken to be, if
+  they're on or after the dots, even in a queue or waiting for someone else. That's about one victim
+  in twenty. The alternative is not to show such scenes.
+- **If one move wrongs two people, should it be scored once?** Each pair is scored. So a move that
+  was shown as missed can still earn credit by naming the second victim, after its six seconds, and
+  one that was caught counts as missed too if the second pair is named the wrong way round.
+- **Should it be harder to throw a lesson away?** Enter at the report starts another lesson and
+  drops the scores, so pressing it twice after the last scene, as after any other, loses the report.
+  Q quits at once, even while naming, though it's next to A. Neither asks first.
 
 ## Rules that must always hold
 1. Nobody is blamed unless their path crossed that of someone who had priority and was close enough
@@ -20,7 +33,7 @@
 
 ## Other rules that a player would notice
 - Amber counts as red. Careless road users only pass a red light when it takes someone's right of
-  way, since that's the only thing that can be called.
+  way, since that's the only thing that can be called. Anyone may go on the last instant of green.
 - Each road user is judged at their own line and moment of going. If that gives priority to each of
   two in turn, because the lights changed or their paths meet at two entries of a roundabout, the
   verdict says so and names neither, unless it's a violation.

@@ -59,8 +59,9 @@ and is fair. It's proved that no scene is shown without passing that check. In a
 - Both parties to each violation are in view for 1.5 seconds beforehand, and traffic doesn't hide
   all the dots in the victim's lane. Their lights don't change from then until the offender is
   through.
-- The victim was already close, and has to stop.
-- No lawful move is a near thing. Half a second sooner or later, it would be just as lawful.
+- The victim was already close, and stands still at some point while the offender goes through.
+  They may have been waiting for someone else too.
+- No lawful move is a near thing. Half a second sooner or later, it still wouldn't be a violation.
 - No two road users wrong each other.
 
 It's only tested that the check means the first three, and that a fair scene is always found.

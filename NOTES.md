@@ -1,23 +1,10 @@
 # Notes
 
 ## Open questions
-- **Which country's rules?** SPEC.md doesn't say. Its wording is British, so traffic keeps left and
-  the rules are a simplified part of the Highway Code.
-- **Should missed mistakes be remembered between runs?** "Later scenes" is taken to mean later in
-  the same lesson. Nothing is saved.
-- **Does rule 3 allow priority to change hands?** It does change, as the lights do. The rule is
-  taken to mean that at any one freeze, the two verdicts on a pair agree. One from earlier in the
-  scene may have named the other, as things stood then.
 - **Should traffic wait until a crossing is empty?** The rule on screen says that it "waits for
   people crossing", but someone on foot is past once they've left that lane. So careful drivers
   often cross a zebra behind someone who's still on it, and calling that is a wrong call. The
   alternative is to count people as close until they reach the far kerb.
-- **Is someone who's already standing still "close enough to be affected"?** They're taken to be, if
-  they're on or after the dots, even in a queue or waiting for someone else. That's about one victim
-  in twenty. The alternative is not to show such scenes.
-- **If one move wrongs two people, should it be scored once?** Each pair is scored. So a move that
-  was shown as missed can still earn credit by naming the second victim, after its six seconds, and
-  one that was caught counts as missed too if the second pair is named the wrong way round.
 - **Should it be harder to throw a lesson away?** Enter at the report starts another lesson and
   drops the scores, so pressing it twice after the last scene, as after any other, loses the report.
   Q quits at once, even while naming, though it's next to A. Neither asks first.
@@ -26,12 +13,16 @@
 1. Nobody is blamed unless their path crossed that of someone who had priority and was close enough
    to be affected.
 2. If I name a real violation I get the credit, once, whether or not the scene planned it.
-3. Two road users are never each told to wait for the other.
+3. Two road users are never each told to wait for the other. Priority may change hands with the
+   lights, but at any one freeze, the two verdicts on a pair agree.
 4. Everything that I need to judge a violation was on the screen before it happened.
 5. A kind of mistake that I missed comes back before the lesson ends.
 6. Road users who aren't making a mistake keep to the rules, and nobody drives through anybody.
 
 ## Other rules that a player would notice
+- The rules are British: a simplified part of the Highway Code, with traffic keeping left.
+- Someone who's standing still on or after the dots is close, even in a queue or while waiting for
+  someone else.
 - Amber counts as red. Careless road users only pass a red light when it takes someone's right of
   way, since that's the only thing that can be called. Anyone may go on the last instant of green.
 - Each road user is judged at their own line and moment of going. If that gives priority to each of
@@ -40,8 +31,11 @@
 - A road user who waits at a line for another goes only once they've been past for half a second.
 - Following in the same lane is never a conflict.
 - No scene has right turns from opposite sides, except at a roundabout, as no rule decides those.
-- If one move wrongs several people, naming any of them catches it, and each further one earns
-  credit too. If it's missed, it's shown once for each rule that it broke.
+- If one move wrongs several people, naming any of them catches it. If it's missed, it's shown once
+  for each rule that it broke.
+- Each wronged pair is scored by itself. So a move that was shown as missed can still earn credit by
+  naming a second victim, and one that was caught counts as missed too if a second pair is named the
+  wrong way round.
 - Naming the right two the wrong way round counts as a miss, since the replay gives the answer.
 - Any other wrong call is counted and explained, and a real violation can still be caught after it.
 - Anyone who has appeared in the scene can be named, even after they've left.
@@ -50,3 +44,4 @@
   Missing it again before it has come back adds no scene, and doesn't put that one off.
 - One of the ten scenes has no planned mistake, and the last two may have two.
 - The game pauses while the terminal is too small.
+- Nothing is saved between runs, so a miss only comes back in the same lesson.

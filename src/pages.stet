@@ -36,8 +36,9 @@ pub fn welcome() -> List<List<Run>> {
     [strong("   Priority  ", :cyan), plain("A rule beside the map gives it to the other one.")],
     [
       strong("   Close     ", :cyan),
-      plain("The other has reached the dots ···· and isn't yet past."),
+      plain("The other has reached the dots ···· and isn't yet past,"),
     ],
+    [plain("             whether they're moving or not.")],
     [],
     [
       plain(

@@ -1,6 +1,6 @@
 import ./grid { Tile }
 import ./junction { Junction }
-import ./samples { car, mixed_scenes, passing, route }
+import ./samples { car, mixed_scenes, passing, route, stopping }
 
 const later = 1000
 
@@ -14,6 +14,11 @@ test "pulling out is a violation from when the other reaches the dots until they
   expect pulling_out(115) == :violation(:give_way)
   expect pulling_out(76) == :violation(:give_way)
   expect pulling_out(75) == :already_past(:give_way)
+}
+
+test "someone who's standing still on the dots is close" {
+  waiting = stopping(car(:t_junction, :west, :ahead, 50), 50, 100)
+  expect judge(car(:t_junction, :north, :right, 100), waiting, later) == :violation(:give_way)
 }
 
 test "nobody is blamed before they've gone" {

@@ -43,6 +43,12 @@ fn keys_for(accused: Int, other: Int) -> Text {
   "{scene.letter(accused).lower_ascii()}{scene.letter(other)}"
 }
 
+test "the welcome page says that someone who's standing still can be close, and it fits" {
+  shown = screen(App.new(1)).text()
+  expect shown.contains("isn't yet past,") and shown.contains("whether they're moving or not.")
+  expect panel.wrapped(pages.welcome(), columns - 2 * page_margin).size <= rows - 4
+}
+
 test "the rules are on the screen before the traffic starts, and while it runs or is frozen" {
   var player = Player()
   for keys in ["", "\r", " "] {

@@ -56,7 +56,15 @@ test "a zebra crossing is judged at its own line" {
   footpath = route(:zebra, :south, :ahead, :footpath)
   expect judge(driver, passing(:pedestrian, footpath, 115), later) == :violation(:zebra)
   expect judge(driver, passing(:pedestrian, footpath, 116), later) == :too_far_off(:zebra)
-  expect judge(driver, passing(:pedestrian, footpath, 64), later) == :already_past(:zebra)
+  expect judge(driver, passing(:pedestrian, footpath, 59), later) == :already_past(:zebra)
+}
+
+test "someone on a zebra who has left the driver's lane isn't past until the far kerb" {
+  // The driver's lane is at y = -1. The middle of the road is 0, and its last tile is 2.
+  (steps_out, y) = each((80, 0), (64, 2), (60, 2))
+  walker = passing(:pedestrian, route(:zebra, :south, :ahead, :footpath), steps_out)
+  expect walker.footprint(99) == [Tile { x: 6, y }]
+  expect judge(car(:zebra, :east, :ahead, 60), walker, later) == :violation(:zebra)
 }
 
 test "on a roundabout, close means between this entry and the one before" {

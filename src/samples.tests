@@ -13,6 +13,11 @@ pub fn route(place: Junction, heading: Heading, turn: Turn, way: Way = :road) ->
     else panic("there's no such route")
 }
 
+// The first step of a footpath that's beyond the road.
+pub fn far_kerb(footpath: Route) -> Int {
+  footpath.tiles.find_where(tile => tile.y * footpath.heading.dy > 2) else panic("it has no kerb")
+}
+
 // Someone who never stops, and goes over their first line at tick `goes`.
 pub fn passing(kind: Kind, route: Route, goes: Int) -> User {
   start = goes - route.lines[0].step * kind.pace

@@ -36,6 +36,50 @@ test "a hasty driver is only in the wrong if somebody's coming" {
   expect referee.violations(at_t_junction([hasty, car(:west, :ahead, 40)])).is_empty()
 }
 
+// Someone who reaches a crossing's line or its kerb at tick `due`, unless they're held up.
+fn due_at_crossing(place: Junction, kind: Kind, heading: Heading, due: Int) -> Entrant {
+  route = samples.route(place, heading, :ahead, if kind is :pedestrian { :footpath } else { :road })
+  Entrant { kind, route, starts_at: due - route.lines[0].step * kind.pace }
+}
+
+fn went_at(user: User) -> Int { user.arrivals[user.route.lines[0].step] }
+
+fn off_road_at(walker: User) -> Int { walker.arrivals[samples.far_kerb(walker.route)] }
+
+test "a careful driver waits at a zebra until everyone has been off the road for half a second" {
+  // A is in the driver's lane from tick 108, and B steps on when A is in the other one.
+  entrants = [
+    due_at_crossing(:zebra, :pedestrian, :north, 100),
+    due_at_crossing(:zebra, :pedestrian, :south, 124),
+    due_at_crossing(:zebra, :car, :west, 108),
+  ]
+  played = run(:zebra, entrants) else panic("it jammed")
+  expect played.users.map(went_at) == [100, 124, 170]
+  expect played.users[..2].map(off_road_at) == [140, 164] and referee.violations(played) == []
+}
+
+test "a careful cyclist waits on green for someone who stepped off on the last instant of WALK" {
+  // WALK ends at tick 215, and the road's light is green from tick 250.
+  entrants = [
+    due_at_crossing(:pelican, :pedestrian, each(Heading.north, Heading.south), 214),
+    due_at_crossing(:pelican, :cyclist, each(Heading.east, Heading.west), 200),
+  ]
+  played = run(:pelican, entrants) else panic("it jammed")
+  expect played.users.map(went_at) == [214, 260]
+  expect off_road_at(played.users[0]) == 254 and referee.violations(played) == []
+}
+
+test "careful traffic waits on green for someone who stepped out against their light" {
+  entrants = [
+    due_at_crossing(:pelican, :car, :west, 270),
+    due_at_crossing(:pelican, :car, :east, 295),
+    Entrant { ..due_at_crossing(:pelican, :pedestrian, :north, 260), habit: :cuts_up(0) },
+  ]
+  played = run(:pelican, entrants) else panic("it jammed")
+  expect played.users.map(went_at) == [309, 309, 263] and off_road_at(played.users[2]) == 303
+  expect referee.violations(played).map(found => (found.offender, found.victim)) == [(2, 0)]
+}
+
 test "two queues that each wait for the other are a jam" {
   entrants = [(Heading.east, Turn.right), (:west, :right), (:east, :ahead), (:west, :ahead)].map(
     ((heading, turn)) => {

@@ -18,7 +18,27 @@ pub const past_ticks = 5
 // A vehicle is drawn gliding off a tile, and is clear of it this long after a move.
 const glide_ticks = 3
 
+// Someone is on foot between the kerbs, either just before `driver` goes or as they do.
+spec fn goes_while_in_use(driver: User, walker: User, went: Int) -> Bool {
+  place = meeting.between(driver.route, walker.route) else return false
+  walker.kind is :pedestrian
+    and went == driver.arrivals[place.own.line.step]
+    and (walker.footprint(went - 1).any(tile => -2 <= tile.y <= 2)
+      or walker.footprint(went).any(tile => -2 <= tile.y <= 2))
+}
+
 pub fn is_fair(scene: Scene) -> Bool {
+  // Whoever goes over a crossing's line while someone is on the road there can be called for it.
+  claim every driver in scene.users {
+    every walker in scene.users {
+      every went: Int {
+        if result and goes_while_in_use(driver, walker, went) {
+          referee.takes_right_of_way(driver, walker, went)
+        }
+      }
+    }
+  }
+
   // Wherever the scene is frozen, no two road users are each told to wait for the other.
   claim every one in scene.users {
     every other in scene.users {

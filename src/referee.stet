@@ -87,6 +87,15 @@ pub fn judge(accused: User, other: User, now: Int) -> Finding {
       and accused.route.lines.any(line => accused.arrivals.get(line.step) is some(at) and at <= now)
   }
 
+  // Nobody may go over a zebra's line while someone is on any of the five tiles of its road.
+  claim if meeting.between(accused.route, other.route) is some(place)
+      and (place.own.line.control, place.other.line.control) is (:zebra_road, :zebra_kerb)
+      and other.kind is :pedestrian
+      and moment_of_going(accused, place, now) is some(moment)
+      and 0 <= other.step_at(moment) - place.other.line.step < 5 {
+    result == :violation(:zebra)
+  }
+
   // Freezing the scene a little later never turns a violation into something else.
   claim every later: Int {
     if result is :violation(_) and later >= now { takes_right_of_way(accused, other, later) }

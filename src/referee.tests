@@ -201,7 +201,13 @@ fn model_violation(place: Junction, user: User, other: User) -> (Rule, Int)? {
   moment = user.arrivals[line] - 1
   step = model_step(other, moment)
   crossing = try other.route.tiles.find(shared)
-  if step > crossing + (if other.kind is :pedestrian { 0 } else { 1 }) { return none }
+  is_past = if other.kind is :pedestrian {
+    step >= 0 and other.route.tiles[step].y * model_directions(other).0.y >= 3
+  } else {
+    step > crossing + 1
+  }
+
+  if is_past { return none }
 
   if place is :roundabout {
     is_at_entry = user.route.tiles[line + 1] == shared

@@ -1,5 +1,5 @@
 import ./junction { Junction }
-import ./samples { car, crowd }
+import ./samples { car, crowd, is_crossing, over_crossing_line, staged }
 import ./traffic
 
 // At tick 100, user 0 pulls out across users 1 and 2. User 3 comes by much later.
@@ -71,6 +71,26 @@ test "in traffic that nobody planned, every violation can be caught" (place: Jun
   }
 
   expect round.run_out() == []
+}
+
+test "in a scene that's shown, going over a crossing that someone is on can be called" (seed: Int) {
+  place = each(Junction.zebra, Junction.pelican)
+  played = staged(place, seed)
+  var round = Round.new(played), uncalled = List<Pair>()
+  while not round.is_over() {
+    if round.advance() is not none { continue }
+    for accused, user in played.users {
+      if over_crossing_line(place, user) != round.now { continue }
+      for other, walker in played.users {
+        if [round.now - 1, round.now].any(tick => is_crossing(walker, tick))
+            and round.name(accused, other) is not :caught(_) {
+          uncalled.push(Pair { accused, other })
+        }
+      }
+    }
+  }
+
+  expect uncalled == []
 }
 
 test "a player who calls nothing misses every rule that was broken" (place: Junction, seed: Int) {

@@ -18,6 +18,18 @@ pub fn far_kerb(footpath: Route) -> Int {
   footpath.tiles.find_where(tile => tile.y * footpath.heading.dy > 2) else panic("it has no kerb")
 }
 
+// Whether this is someone on foot, between the two kerbs.
+pub fn is_crossing(user: User, tick: Int) -> Bool {
+  user.kind is :pedestrian and user.footprint(tick).any(tile => -2 <= tile.y <= 2)
+}
+
+// When a vehicle goes over the line before the crossing, if that's on its way.
+pub fn over_crossing_line(place: Junction, user: User) -> Int? {
+  if user.kind is :pedestrian { return none }
+  lines = if place is :zebra { [4, 7] } else { [-1, 2] }
+  user.arrivals[try user.route.tiles.find_where(tile => lines.has(tile.x))]
+}
+
 // Someone who never stops, and goes over their first line at tick `goes`.
 pub fn passing(kind: Kind, route: Route, goes: Int) -> User {
   start = goes - route.lines[0].step * kind.pace

@@ -105,6 +105,19 @@ test "careful road users keep to the rules among careless ones" (place: Junction
   expect referee.violations(played).all(violation => entrants[violation.offender].habit != :careful)
 }
 
+test "careful traffic only goes over a crossing that has been empty for half a second" (seed: Int) {
+  place = each(Junction.zebra, Junction.pelican)
+  entrants = crowd(place, seed, has_bad_habits: each(false, true))
+  played = run(place, entrants) else return
+  for id, user in played.users {
+    if entrants[id].habit != :careful { continue }
+    went = samples.over_crossing_line(place, user) else continue
+    for tick in went - 6..went {
+      expect not played.users.any(other => samples.is_crossing(other, tick))
+    }
+  }
+}
+
 test "nobody passes a red or amber light unless it can be called" (seed: Int) {
   for played in mixed_scenes(each(Junction.traffic_lights, Junction.pelican), seed) {
     found = referee.violations(played)

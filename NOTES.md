@@ -1,10 +1,6 @@
 # Notes
 
 ## Open questions
-- **Should traffic wait until a crossing is empty?** The rule on screen says that it "waits for
-  people crossing", but someone on foot is past once they've left that lane. So careful drivers
-  often cross a zebra behind someone who's still on it, and calling that is a wrong call. The
-  alternative is to count people as close until they reach the far kerb.
 - **Should it be harder to throw a lesson away?** Enter at the report starts another lesson and
   drops the scores, so pressing it twice after the last scene, as after any other, loses the report.
   Q quits at once, even while naming, though it's next to A. Neither asks first.
@@ -18,6 +14,8 @@
 4. Everything that I need to judge a violation was on the screen before it happened.
 5. A kind of mistake that I missed comes back before the lesson ends.
 6. Road users who aren't making a mistake keep to the rules, and nobody drives through anybody.
+7. In every scene that's shown, a vehicle that goes over a crossing's line while someone is on foot
+   on the road there has committed a violation that I can call.
 
 ## Other rules that a player would notice
 - The rules are British: a simplified part of the Highway Code, with traffic keeping left.
@@ -29,6 +27,10 @@
   two in turn, because the lights changed or their paths meet at two entries of a roundabout, the
   verdict says so and names neither, unless it's a violation.
 - A road user who waits at a line for another goes only once they've been past for half a second.
+- Careful traffic waits until a crossing is empty. At a pelican it does so even on green, and even
+  for someone who stepped out against their light, though green still has priority.
+- Driving behind someone who's still on a zebra is a violation, but no scene shows it, since its
+  victim isn't made to stop.
 - Following in the same lane is never a conflict.
 - No scene has right turns from opposite sides, except at a roundabout, as no rule decides those.
 - If one move wrongs several people, naming any of them catches it. If it's missed, it's shown once

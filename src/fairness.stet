@@ -1,6 +1,7 @@
 // Whether a scene is fit to show. The referee draws a sharp line, and a player can't be expected to
 // see which side of it a near thing fell, so a fair scene has no near things.
 import ./grid { Tile }
+import ./junction
 import ./meeting { Approach, Meeting }
 import ./referee { Violation }
 import ./rules { Rule }
@@ -55,6 +56,17 @@ pub fn is_fair(scene: Scene) -> Bool {
   referee.violations(scene).all(violation => is_plain(scene, violation))
     and not scene.users.any(user => scene.users.any(other => is_near_miss(user, other)))
     and not scene.users.any(user => scene.users.any(other => wrong_each_other(user, other)))
+    and not scene.users.any(user => scene.users.any(other => is_let_off(user, other)))
+}
+
+// Whether `driver` goes over a crossing's line with `walker` on the road, and can't be called for
+// it. At a pelican, that's so unless the walker has a green light.
+fn is_let_off(driver: User, walker: User) -> Bool {
+  if walker.kind != :pedestrian { return false }
+  place = meeting.between(driver.route, walker.route) else return false
+  went = driver.arrivals[place.own.line.step]
+  [went - 1, went].any(tick => walker.footprint(tick).any(junction.is_between_kerbs))
+    and referee.judge_going(driver, walker, went) is not :violation(_)
 }
 
 // One goes on red, the lights change, and the other goes on red before the first is past.

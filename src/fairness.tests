@@ -71,6 +71,23 @@ test "a scene isn't fair if two road users wrong each other" {
   expect wrong_each_other(walker, driver) and not is_fair(played)
 }
 
+test "a scene isn't fair if a driver goes on green while someone is on the pelican" {
+  // The walker steps out on WALK, and reaches the far kerb at tick 254. GO is shown from tick 250.
+  (goes, is_expected) = each((252, false), (254, false), (260, true))
+  walker = passing(:pedestrian, route(:pelican, :north, :ahead, :footpath), 214)
+  played = Scene { junction: :pelican, users: [walker, car(:pelican, :west, :ahead, goes)] }
+  expect referee.violations(played) == [] and is_fair(played) == is_expected
+}
+
+test "a scene isn't fair if someone steps out on WAIT just as a driver goes over the line" {
+  (goes, is_expected) = each((50, false), (49, true))
+  walker = passing(:pedestrian, route(:pelican, :south, :ahead, :footpath), 50)
+  driver = stopping(car(:pelican, :east, :ahead, goes), 51, 40)
+  played = Scene { junction: :pelican, users: [walker, driver] }
+  expect referee.violations(played).map(violation => violation.offender) == [0]
+  expect is_fair(played) == is_expected
+}
+
 // Whether the sign beside this approach reads GO or WALK. The map is drawn below a heading.
 fn is_shown_green(place: Junction, user: User, approach: Approach, tick: Int) -> Bool {
   signs = Glance("\n" + scenery.draw(place, tick).text()).signs_for(user.route, approach.line)

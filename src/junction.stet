@@ -29,6 +29,9 @@ pub data Route { way: Way, heading: Heading, turn: Turn, tiles: List<Tile>, line
 // How far the ring of a roundabout is from its middle.
 pub const ring_radius = 3
 
+// How many tiles of road a crossing has, from kerb to kerb.
+pub const road_width = 5
+
 // Far enough to be off the map in any direction.
 const far = 20
 
@@ -88,6 +91,8 @@ pub fn Junction.routes(self) -> List<Route> {
 
 pub fn Route.exit(self) -> Heading { @heading.after(@turn) }
 
+pub fn is_between_kerbs(tile: Tile) -> Bool { tile.y.abs() <= road_width / 2 }
+
 fn Junction.driving_route(self, way: Way, heading: Heading, turn: Turn) -> Route {
   corners = if self is :roundabout { ring_corners(turn) } else { lane_corners(way, turn) }
   tiles = trimmed(grid.tiles_through(corners.map(((x, y)) => {
@@ -114,7 +119,7 @@ fn Junction.walking_route(self, x: Int, heading: Heading) -> Route {
   ends = [Tile { x, y: -far * heading.dy }, Tile { x, y: far * heading.dy }]
   tiles = trimmed(grid.tiles_through(ends))
   control: Control = if self is :zebra { :zebra_kerb } else { :signal(:cross) }
-  kerb = Line { step: first_step(tiles, tile => tile.y.abs() <= 2), control }
+  kerb = Line { step: first_step(tiles, is_between_kerbs), control }
   Route { way: :footpath, heading, turn: :ahead, tiles, lines: [kerb] }
 }
 

@@ -16,6 +16,12 @@ test "each junction has a route for each way through it" {
   expect Junction.all.map(junction => junction.routes().size) == [6, 8, 12, 12, 14, 12, 4]
 }
 
+test "a footpath's line is at the near kerb, and the far kerb is a road's width further on" {
+  place = each(Junction.zebra, Junction.pelican)
+  footpath = samples.route(place, each(Heading.north, Heading.south), :ahead, :footpath)
+  expect footpath.lines.map(line => line.step + road_width) == [samples.far_kerb(footpath)]
+}
+
 test "traffic keeps left" {
   route = samples.route(:crossroads, :north, :right)
   expect route.tiles[0] == Tile { x: -1, y: 10 } and route.tiles.has(Tile { x: 12, y: -1 })

@@ -47,10 +47,12 @@ pub fn User.footprint(self, tick: Int) -> [Tile] {
   @route.tiles[max(step + 1 - @kind.length, 0)..step + 1]
 }
 
-// The first step on which all of the user is past the meeting place.
+// The first step on which the user is past. All of a vehicle has to be beyond the meeting place,
+// and someone on foot has to be on the far kerb, whichever lane they meet in.
 pub fn User.clear_from(self, approach: Approach) -> Int {
-  claim result - approach.meets_at == if @kind is :pedestrian { 1 } else { 2 }
+  claim result == if @kind is :pedestrian { approach.line.step + 5 } else { approach.meets_at + 2 }
 
+  if @kind is :pedestrian { return approach.line.step + junction.road_width }
   approach.meets_at + @kind.length
 }
 

@@ -24,7 +24,9 @@ It needs a UTF-8 terminal of at least 80 by 24. Color helps, but isn't needed.
 
 It's a violation if, at the moment somebody goes over their line, their path crosses or joins that
 of someone who has priority and is close. Close means on the dotted stretch or beyond it, and not yet
-past the place where the paths meet. On a roundabout, it means within a quarter turn.
+past, whether they're moving or not. On a roundabout, it means within a quarter turn. A vehicle is
+past once it has left the place where the paths meet. Someone on foot at a zebra or a pelican is past
+only once they've reached the far kerb, whichever lane the vehicle is in.
 
 ## What's proved
 

@@ -70,7 +70,7 @@ pub fn reason(current: Round, verdict: Verdict) -> Text {
     :too_far_off(_) => {
       "{other} had priority, but when {accused} went, {other} wasn't close enough to be affected."
     }
-    :already_past(_) => "{other} had priority, and {accused} didn't go until {other} was past."
+    :already_past(_) => "{other} had priority, and {defense(current, verdict.pair)}"
     :took_turns(rule) => {
       cause = if rule is :roundabout {
         "Their paths meet at two entries, and each entry is judged by itself."
@@ -99,6 +99,9 @@ fn defense(current: Round, pair: Pair) -> Text {
     :had_priority(_) => "{accused} had a green light."
     :has_not_gone(_) => "{accused} hasn't gone yet, so no harm is done."
     :too_far_off(_) => "When {accused} went, {other} wasn't close enough to be affected."
+    :already_past(_) if users[pair.other].kind is :pedestrian => {
+      "{accused} didn't go until {other} was past, having reached the far kerb."
+    }
     :already_past(_) => "{accused} didn't go until {other} was past."
     :violation(_) | :paths_apart | :no_priority | :took_turns(_) => panic("there's no defense")
   }
@@ -119,5 +122,10 @@ fn closeness(offender: User, victim: User, rule: Rule) -> Str {
   if rule is :roundabout { return "within a quarter turn" }
   place = meeting.between(offender.route, victim.route) else panic("a violation has no place")
   step = victim.step_at(offender.arrivals[place.own.line.step] - 1)
-  if step < place.other.line.step { "on the dots" } else { "already past the dots" }
+  if step < place.other.line.step { return "on the dots" }
+  if victim.kind is :pedestrian {
+    return "on the road, and wouldn't be past until the far kerb"
+  }
+
+  "already past the dots"
 }

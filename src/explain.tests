@@ -1,6 +1,6 @@
 import ./grid { Tile }
 import ./junction { Junction }
-import ./samples { car, passing, route, staged }
+import ./samples { car, far_kerb, is_crossing, passing, route, staged }
 
 // At tick 100, A pulls out across B. C comes by much later, D follows A, and E is in the far
 // lane.
@@ -77,6 +77,39 @@ test "someone who's far from the zebra crossing isn't said to be at it" {
   expect reason_in(played, 99, 0, 1) == "A hasn't gone yet, so no harm is done."
 }
 
+// A steps onto the zebra at `steps_out`, and is on the far kerb 40 ticks later. B drives over its
+// line at tick 100, and is then named as one who should have waited for A.
+fn call_at_zebra(steps_out: Int) -> (Outcome, Text) {
+  walker = passing(:pedestrian, route(:zebra, :south, :ahead, :footpath), steps_out)
+  var current =
+    Round.new(Scene { junction: :zebra, users: [walker, car(:zebra, :east, :ahead, 60)] })
+  while current.now < 105 { _ = current.advance() }
+  verdict = current.call(Pair { accused: 1, other: 0 })
+  (verdict.outcome, reason(current, verdict))
+}
+
+test "going behind someone who's still on the zebra is caught, and the verdict says why" {
+  (outcome, words) = call_at_zebra(steps_out: each(80, 64))
+  expect outcome == :caught(:zebra) and words.starts_with("B should have waited for A.")
+  expect words.ends_with("when B went, A was on the road, and wouldn't be past until the far kerb.")
+}
+
+test "going a second after someone reached the far kerb is lawful, since they were past" {
+  expect call_at_zebra(steps_out: 50)
+    == (:mistaken, "A had priority, and B didn't go until A was past, having reached the far kerb.")
+}
+
+test "the verdicts at a pelican say what past means too" {
+  // A steps out on WALK at tick 130, and is on the far kerb at tick 170. B goes on STOP.
+  walker = passing(:pedestrian, route(:pelican, :south, :ahead, :footpath), 130)
+  (goes, ending) = each(
+    (165, "A was on the road, and wouldn't be past until the far kerb."),
+    (180, "B didn't go until A was past, having reached the far kerb."),
+  )
+  played = Scene { junction: :pelican, users: [walker, car(:pelican, :east, :ahead, goes)] }
+  expect reason_in(played, 190, 1, 0).ends_with(ending)
+}
+
 // Makes the call on a copy of the round. Returns the words, and the tick that the replay pauses at.
 fn try_call(current: Round, pair: Pair) -> (Text, Int) {
   var tried = copy current
@@ -128,6 +161,11 @@ fn expect_true_of(words: Str, played: Scene, id: Int, tick: Int) {
 
   if words.contains("{name} was on foot at the zebra") {
     expect so_far.last() is some(tile) and is_at_crossing(tile)
+  }
+
+  if words.contains("{name} was on the road") { expect is_crossing(user, tick) }
+  if words.contains("{name} was past, having reached the far kerb") {
+    expect user.step_at(tick) >= far_kerb(user.route)
   }
 
   if words.contains("green for {name}") or words.contains("{name} had a green light") {

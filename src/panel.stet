@@ -42,6 +42,10 @@ pub fn rules_at(place: Junction) -> List<List<Run>> {
     strong("close"),
     plain(": {nearness}, and not yet past."),
   ])
+  if place.crossing_x() is not none {
+    paragraphs.push([plain("Someone on foot is "), strong("past"), plain(" only at the far kerb.")])
+  }
+
   paragraphs.push([])
   wrapped(paragraphs + sprites.legend(), columns)
 }

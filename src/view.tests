@@ -133,7 +133,17 @@ test "a player who calls everything finishes in ten scenes, and can start again"
   var player = Player(each(1, 2)), shown = ""
   for _ in 0..10 { shown = player.play_scene(is_alert: true) }
   expect shown.contains("You didn't miss a thing.") and shown.contains("Wrong calls: 0")
-  expect player.press("\r\r").contains("Caught 0") and player.game.lesson.scene_number == 1
+  expect player.press("n\r").contains("Caught 0") and player.game.lesson.scene_number == 1
+}
+
+test "Enter leaves the report as it is, and N starts another lesson" {
+  var player = Player()
+  for _ in 0..10 { _ = player.play_scene(is_alert: true) }
+  report = player.look()
+  expect report.contains("HOW YOU DID") and player.press("\r\r") == report
+  expect report.contains("N take another lesson") and not report.contains("Enter")
+  expect player.press(each("n", "N")).contains("WHO SHOULD HAVE WAITED")
+  expect player.game.lesson.outcomes == [] and player.game.lesson.scene_number == 1
 }
 
 test "a missed kind comes back, and is in the report" {

@@ -83,6 +83,10 @@ pub fn App.carry_on(edit self) {
     }
   }
 
+  // However often the player carries on, no score is lost, and the report stays.
+  claim @lesson.outcomes == old @lesson.outcomes
+  claim if old @stage is :finished { @stage is :finished }
+
   match @stage {
     :welcome => @stage = :briefing
     :briefing | :naming(_) | :reviewing(_, _) => @stage = :watching

@@ -146,6 +146,24 @@ test "Enter leaves the report as it is, and N starts another lesson" {
   expect player.game.lesson.outcomes == [] and player.game.lesson.scene_number == 1
 }
 
+// What a terminal sends for each key of ASCII, and for some others, apart from those `left_out`.
+fn keys_except(left_out: Str) -> List<Text> {
+  others: List<Text> = ["é", "\x1b[A", "\x1b[Z", "\x1b[3~", "\x1b[1;5C", "\x1bOP"]
+  (List.filled_by(128, code => "{Char(u8(code))}") + others).filter(
+    key => not left_out.contains(key)
+  )
+}
+
+test "only N, Q and Ctrl-C leave the report" {
+  var player = Player()
+  for _ in 0..10 { _ = player.play_scene(is_alert: true) }
+  report = player.look()
+  for key in keys_except("nNqQ\x03") {
+    is_kept = player.press(key) == report and not player.session.has_quit()
+    expect (key, is_kept) == (key, true)
+  }
+}
+
 test "a missed kind comes back, and is in the report" {
   var player = Player()
   _ = player.play_scene(is_alert: false)

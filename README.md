@@ -20,6 +20,7 @@ It needs a UTF-8 terminal of at least 80 by 24. Color helps, but isn't needed.
 | A letter | Names who should have waited, and then for whom |
 | Backspace | Takes back the first name |
 | Esc or Space | Unfreezes without making a call |
+| N | Starts another lesson, at the report |
 | Q | Quits, and prints how you did |
 
 It's a violation if, at the moment somebody goes over their line, their path crosses or joins that

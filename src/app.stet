@@ -91,9 +91,12 @@ pub fn App.carry_on(edit self) {
     :welcome => @stage = :briefing
     :briefing | :naming(_) | :reviewing(_, _) => @stage = :watching
     :scene_over => @next_scene()
-    :finished => self = App.new(@course_rng.below(Int.max_value()))
-    :watching => {}
+    :watching | :finished => {}
   }
+}
+
+pub fn App.start_another_lesson(edit self) {
+  if @stage is :finished { self = App.new(@course_rng.below(Int.max_value())) }
 }
 
 pub fn App.freeze(edit self) {

@@ -50,7 +50,7 @@ test "a seed gives the same ten scenes, lesson after lesson, whatever is missed"
   for _ in 0..2 {
     is_same = alert.play_lesson([]) == careless.play_lesson(ignored.map(number => Int(number)))
     expect is_same
-    alert.carry_on()
-    careless.carry_on()
+    alert.start_another_lesson()
+    careless.start_another_lesson()
   }
 }

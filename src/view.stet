@@ -36,7 +36,8 @@ pub fn show(edit game: App) {
 // A replay can begin by itself, so Space, which may be on its way down, doesn't end one.
 fn handle_events(edit game: App) {
   match copy game.stage {
-    :welcome | :briefing | :scene_over | :finished => if ui.is_pressed(:enter) { game.carry_on() }
+    :welcome | :briefing | :scene_over => if ui.is_pressed(:enter) { game.carry_on() }
+    :finished => if is_letter_pressed('N') { game.start_another_lesson() }
     :reviewing(_, _) => {
       if ui.every("replay", signals.tick_length) { game.tick() }
       if ui.is_pressed(:enter) { game.carry_on() }
@@ -170,7 +171,7 @@ fn key_help(game: App) -> List<Run> {
     :naming(some(_)) => [("Letter", "name them"), ("Backspace", "change"), ("Esc", "never mind")]
     :reviewing(_, _) => [("Enter", "carry on")]
     :scene_over => [("Enter", "go on")]
-    :finished => [("Enter", "take another lesson")]
+    :finished => [("N", "take another lesson")]
   }
 
   (keys + [("Q", "quit")]).flat_map(((key, action)) => [strong(key), faint(" {action}   ")])

@@ -2,6 +2,8 @@
 import sockets { FakeSignals }
 import system { FakeEnv, FakeLog, FakeStdin, FakeStdout }
 import unix { FakeTerminal }
+import ./referee
+import ./scene
 
 with Env = FakeEnv.new(),
   Log = FakeLog.new(),
@@ -24,6 +26,20 @@ test "quitting partway prints the report so far" {
   Stdin.after(1s, "\r\r")
   Stdin.after(90s, "q")
   expect main() == 0 and Stdout.out.contains("Worth another look\n")
+}
+
+test "Q and then Y after a catch prints the report, with that catch" {
+  run_as_written()
+  Env.arguments = ["--seed", "1"]
+  first = App.new(1).round
+  violation = referee.violations(first.scene)[0]
+  call = " {scene.letter(violation.offender)}{scene.letter(violation.victim)}"
+  Stdin.after(1s, "\r\r")
+  Stdin.after(3s + 100ms * (violation.moment - first.now), call)
+  Stdin.after(90s, "q")
+  Stdin.after(91s, each("y", "Y"))
+  expect main() == 0 and Stdout.out.contains("Quit the lesson?")
+  expect Stdout.out.contains("\nGive way             1       0\n")
 }
 
 // All that's drawn in the first ten seconds of traffic.

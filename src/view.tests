@@ -107,6 +107,34 @@ test "the game waits while the terminal is too small to show it" {
   expect player.session.has_quit()
 }
 
+const question = "Quit the lesson? Y quits. Any other key goes back."
+
+test "a slip onto Q while naming asks first, and the next letter only goes back" {
+  var player = Player()
+  violation = player.watch_violation()
+  victim = "{scene.letter(violation.victim)}"
+  naming = player.press(" {scene.letter(violation.offender)}")
+  expect player.press(each("q", "Q")).contains(question) and not player.session.has_quit()
+  expect player.press(victim) == naming and naming.contains("should have waited for?")
+  expect player.game.lesson.outcomes == []
+  expect player.press(victim).contains("Caught 1  Missed 0  Wrong 0")
+}
+
+test "the time to call doesn't run out while the question is up" {
+  var player = Player()
+  violation = player.watch_violation()
+  player.wait(41)
+  expect player.game.round.now == violation.moment + 51
+  expect player.press("q").contains(question)
+  player.wait(600)
+  expect player.press(" ").contains("Watch for anyone")
+  expect player.game.round.now == violation.moment + 51
+  player.wait(1)
+  expect player.game.round.now == violation.moment + 52
+  shown = player.press(" " + keys_for(violation.offender, violation.victim))
+  expect shown.contains("Caught 1  Missed 0  Wrong 0")
+}
+
 // Plays a scene to its end, by the keys. An alert player calls each violation half a second late.
 fn Player.play_scene(edit self, is_alert: Bool) -> Text {
   _ = @press("\r")

@@ -192,6 +192,59 @@ test "only N, Q and Ctrl-C leave the report" {
   }
 }
 
+// Presses Q, lets some ticks go by, and presses another key. Returns whether the question was
+// asked, and all is then as it was.
+fn Player.slip(edit self, ticks: Int, key: Str) -> Bool {
+  (shown, before) = (@look(), copy @game)
+  asked = @press("q")
+  @wait(ticks)
+  asked.contains(question)
+    and @look() == asked
+    and @press(key) == shown
+    and not @session.has_quit()
+    and (@game.stage, @game.round, @game.lesson) == (before.stage, before.round, before.lesson)
+}
+
+// A player at the briefing, watching, naming either one, in a replay, or at the end of the scene.
+fn Player.after_steps(steps: Int) -> Player {
+  var player = Player()
+  if steps == 0 { return player }
+  violation = player.watch_violation()
+  keys = " {keys_for(violation.offender, violation.victim)}\r"
+  _ = player.press(keys[..steps - 1])
+  while steps == 5 and player.game.stage is :watching { player.game.tick() }
+  player
+}
+
+test "at each stage of a scene, no one key quits, and any key but Y goes back from the question" {
+  steps = each(0..=5)
+  var player = Player.after_steps(steps)
+  expect (player.game.stage is :scene_over) == (steps == 5)
+  for key in keys_except("yY\x03") { expect (key, player.slip(2, key)) == (key, true) }
+
+  for key in keys_except("\x03") {
+    var other = Player { game: player.game, session: ui.Session.new((80, 24)) }
+    _ = other.press(key)
+    expect (key, other.session.has_quit()) == (key, false)
+  }
+
+  _ = player.press(each("qy", "QY"))
+  expect player.session.has_quit()
+}
+
+test "being asked and going back changes nothing, whatever came before" (
+  seed: Int,
+  steps: List<(u8, u8, u8)>,
+) {
+  var player = Player(seed)
+  (moves, answers) = (["\r", " ", "a", "b", "c", "\x7f"], keys_except("yY\x03"))
+  for (move, ticks, answer) in steps.first_items(20) {
+    _ = player.press(moves[move % moves.size])
+    for _ in 0..ticks { player.game.tick() }
+    expect player.slip(ticks % 4, answers[answer % answers.size])
+  }
+}
+
 test "a missed kind comes back, and is in the report" {
   var player = Player()
   _ = player.play_scene(is_alert: false)

@@ -1,9 +1,7 @@
 # Notes
 
 ## Open questions
-- **Should it be harder to throw a lesson away?** Enter at the report starts another lesson and
-  drops the scores, so pressing it twice after the last scene, as after any other, loses the report.
-  Q quits at once, even while naming, though it's next to A. Neither asks first.
+None.
 
 ## Rules that must always hold
 1. Nobody is blamed unless their path crossed that of someone who had priority and was close enough
@@ -16,6 +14,8 @@
 6. Road users who aren't making a mistake keep to the rules, and nobody drives through anybody.
 7. In every scene that's shown, a vehicle that goes over a crossing's line while someone is on foot
    on the road there has committed a violation that I can call.
+8. Being asked whether to quit, and going back, changes nothing: no time passes, and nothing is
+   caught, missed or wrong.
 
 ## Other rules that a player would notice
 - The rules are British: a simplified part of the Highway Code, with traffic keeping left.
@@ -45,5 +45,7 @@
   junction if its rule applies at one. If it's missed again it comes back again, with no limit.
   Missing it again before it has come back adds no scene, and doesn't put that one off.
 - One of the ten scenes has no planned mistake, and the last two may have two.
-- The game pauses while the terminal is too small.
+- The game pauses while the terminal is too small. Q then quits at once, and no other key answers a
+  question that's out of sight.
+- When asked whether to quit, every key but Y and Ctrl-C only goes back, even Q and Ctrl-Z.
 - Nothing is saved between runs, so a miss only comes back in the same lesson.

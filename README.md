@@ -21,7 +21,8 @@ It needs a UTF-8 terminal of at least 80 by 24. Color helps, but isn't needed.
 | Backspace | Takes back the first name |
 | Esc or Space | Unfreezes without making a call |
 | N | Starts another lesson, at the report |
-| Q | Quits, and prints how you did |
+| Q | Quits, and prints how you did. During a lesson it asks first: Y quits, and any other key goes back |
+| Ctrl-C | Quits at once |
 
 It's a violation if, at the moment somebody goes over their line, their path crosses or joins that
 of someone who has priority and is close. Close means on the dotted stretch or beyond it, and not yet

@@ -15,6 +15,12 @@ pub type Stage =
   | reviewing(Verdict, frame: Int)
   | scene_over
   | finished
+  | asking_to_quit(Stage)  // It holds the stage to go back to.
+
+// From the first briefing until the report, quitting would lose a lesson.
+pub fn Stage.is_in_lesson(self) -> Bool {
+  self is :briefing | :watching | :naming(_) | :reviewing(_, _) | :scene_over
+}
 
 pub type App {
   pub readonly stage: Stage = :welcome,
@@ -38,6 +44,15 @@ pub type App {
   // Every miss is recorded.
   claim every violation in referee.violations(@round.scene) {
     if @round.has_shown(violation) { @lesson.owes(violation.rule) }
+  }
+
+  // The question interrupts a lesson, and nothing changes until the player goes back to it.
+  claim if @stage is :asking_to_quit(interrupted) {
+    interrupted.is_in_lesson() and if interrupted is :scene_over { @round.is_over() }
+  }
+
+  claim every pub method except [go_back] {
+    if old @stage is :asking_to_quit(_) { identical(self, old self) }
   }
 
 // This kind of mistake is in the present scene, or is owed a later one.
@@ -64,7 +79,7 @@ pub fn App.tick(edit self) {
     :watching if @round.is_over() => @stage = :scene_over
     :watching => if @round.advance() is some(verdict) { @stage = review(edit @lesson, verdict) }
     :reviewing(verdict, frame) => @stage = :reviewing(verdict, frame + 1)
-    :welcome | :briefing | :naming(_) | :scene_over | :finished => {}
+    :welcome | :briefing | :naming(_) | :scene_over | :finished | :asking_to_quit(_) => {}
   }
 }
 
@@ -91,7 +106,7 @@ pub fn App.carry_on(edit self) {
     :welcome => @stage = :briefing
     :briefing | :naming(_) | :reviewing(_, _) => @stage = :watching
     :scene_over => @next_scene()
-    :watching | :finished => {}
+    :watching | :finished | :asking_to_quit(_) => {}
   }
 }
 
@@ -133,6 +148,20 @@ pub fn App.name(edit self, id: Int) {
 
 pub fn App.take_back_name(edit self) {
   if @stage is :naming(_) { @stage = :naming(none) }
+}
+
+pub fn App.ask_to_quit(edit self) {
+  claim if (old @stage).is_in_lesson() { @stage == :asking_to_quit(old @stage) }
+  claim identical(self, App { ..old self, stage: @stage })
+
+  if @stage.is_in_lesson() { @stage = :asking_to_quit(@stage) }
+}
+
+pub fn App.go_back(edit self) {
+  claim if old @stage is :asking_to_quit(interrupted) { @stage == interrupted }
+  claim identical(self, App { ..old self, stage: @stage })
+
+  if @stage is :asking_to_quit(interrupted) { @stage = interrupted }
 }
 
 fn review(edit lesson: Lesson, verdict: Verdict) -> Stage {

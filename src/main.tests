@@ -12,11 +12,11 @@ with Env = FakeEnv.new(),
   Stdout, Console = FakeStdout.new(),
   Terminal = FakeTerminal.new()
 
-test "q quits, and the terminal is put back" {
+test "q and then y quits, and the terminal is put back" {
   // If the q were lost, the program would rightly keep running.
   run_as_written()
   Stdin.after(1s, "\r")
-  Stdin.after(2s, "q")
+  Stdin.after(2s, "qy")
   expect main() == 0 and Terminal.mode is :normal
   expect Stdout.out.contains("T-junction")
 }
@@ -24,7 +24,7 @@ test "q quits, and the terminal is put back" {
 test "quitting partway prints the report so far" {
   run_as_written()
   Stdin.after(1s, "\r\r")
-  Stdin.after(90s, "q")
+  Stdin.after(90s, "qy")
   expect main() == 0 and Stdout.out.contains("Worth another look\n")
 }
 
@@ -47,7 +47,7 @@ fn opening(arguments: List<Text>) -> Text {
   Env.arguments = arguments
   before = Stdout.out.size
   Stdin.after(1s, "\r\r")
-  Stdin.after(11s, "q")
+  Stdin.after(11s, "qy")
   expect main() == 0
   Stdout.out[before..].utf8_lossy()
 }
@@ -64,9 +64,10 @@ test "a seed that isn't a number is refused" {
   expect main() == 2 and Stdout.out.is_empty()
 }
 
-test "Ctrl-C isn't a success" {
+test "Ctrl-C quits at once, even at the question, and isn't a success" {
   run_as_written()
-  Stdin.after(1s, "\x03")
+  Stdin.after(1s, each("", "\r\r", "\r\rq"))
+  Stdin.after(2s, "\x03")
   expect main() == 130
 }
 

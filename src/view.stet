@@ -1,7 +1,7 @@
 // What the screen shows, and what each key does.
 import extra/term_ui as ui
 import extra/tui { Frame, Run, Style }
-import ./app { App }
+import ./app { App, Stage }
 import ./explain
 import ./pages
 import ./panel { faint, plain, strong }
@@ -19,10 +19,10 @@ const rows = 24
 const page_margin = 5
 
 pub fn show(edit game: App) {
-  if ui.is_pressed(:char('q')) or ui.is_pressed(:char('Q')) { ui.quit() }
   ui.with_size((width, height) => {
     // Nothing may happen that the player couldn't see.
     if width < columns or height < rows {
+      if is_letter_pressed('Q') { ui.quit() }
       return ui.text("Paused. The game needs {columns} columns and {rows} rows. Q quits.")
     }
 
@@ -35,6 +35,9 @@ pub fn show(edit game: App) {
 
 // A replay can begin by itself, so Space, which may be on its way down, doesn't end one.
 fn handle_events(edit game: App) {
+  if game.stage is :welcome | :finished and is_letter_pressed('Q') { ui.quit() }
+  if game.stage.is_in_lesson() and is_letter_pressed('Q') { game.ask_to_quit() }
+
   match copy game.stage {
     :welcome | :briefing | :scene_over => if ui.is_pressed(:enter) { game.carry_on() }
     :finished => if is_letter_pressed('N') { game.start_another_lesson() }
@@ -53,6 +56,16 @@ fn handle_events(edit game: App) {
         if game.can_name(id) and is_letter_pressed(scene.letter(id)) { game.name(id) }
       }
     }
+    :asking_to_quit(_) => ui.on_event(event => {
+      match event {
+        :key(:char('c'), :ctrl) => return false  // Left alone, Ctrl-C ends the program.
+        :key(:char('y' | 'Y'), :plain) => ui.quit()
+        :key(_, _) => game.go_back()
+        else => return false
+      }
+
+      true
+    })
   }
 }
 
@@ -66,7 +79,8 @@ fn screen(game: App) -> Frame {
     :welcome => draw_page(edit frame, pages.welcome())
     :finished => draw_page(edit frame, pages.report(game.lesson))
     :briefing | :watching | :naming(_) | :reviewing(_, _) | :scene_over =>
-      draw_scene(edit frame, game)
+      draw_scene(edit frame, game, game.stage)
+    :asking_to_quit(interrupted) => draw_scene(edit frame, game, interrupted)
   }
 
   frame.put_row(1, rows - 2, prompt(game))
@@ -78,11 +92,11 @@ fn draw_page(edit frame: Frame, paragraphs: [List<Run>]) {
   panel.put_rows(edit frame, page_margin, 2, panel.wrapped(paragraphs, columns - 2 * page_margin))
 }
 
-fn draw_scene(edit frame: Frame, game: App) {
+fn draw_scene(edit frame: Frame, game: App, stage: Stage) {
   draw_heading(edit frame, game)
 
   current = game.round
-  if game.stage is :reviewing(verdict, replay_frame) {
+  if stage is :reviewing(verdict, replay_frame) {
     replay.draw(current, verdict, replay.shot(current, verdict, replay_frame))
       .copy_to(edit frame, 0, 1)
     panel.put_rows(edit frame, picture.columns + 1, 1, panel.verdict_on(current, verdict))
@@ -122,6 +136,7 @@ fn prompt(game: App) -> List<Run> {
     :reviewing(verdict, frame) => replay_caption(game.round, verdict, frame)
     :scene_over if game.round.is_clean() => [strong("End of the scene. Nobody went out of turn.")]
     :scene_over => [strong("End of the scene. There were no more mistakes.")]
+    :asking_to_quit(_) => [strong("Quit the lesson? Y quits. Any other key goes back.", :yellow)]
     :welcome | :finished => []
   }
 }
@@ -172,6 +187,7 @@ fn key_help(game: App) -> List<Run> {
     :reviewing(_, _) => [("Enter", "carry on")]
     :scene_over => [("Enter", "go on")]
     :finished => [("N", "take another lesson")]
+    :asking_to_quit(_) => return []  // The question gives its own keys.
   }
 
   (keys + [("Q", "quit")]).flat_map(((key, action)) => [strong(key), faint(" {action}   ")])

@@ -245,6 +245,26 @@ test "being asked and going back changes nothing, whatever came before" (
   }
 }
 
+test "Q quits at once on the welcome page and at the report" {
+  var player = Player()
+  for _ in 0..10 { _ = player.play_scene(is_alert: true) }
+  expect player.press(each("", "n")).contains("Q quit") and not player.game.stage.is_in_lesson()
+  _ = player.press(each("q", "Q"))
+  expect player.session.has_quit()
+}
+
+test "a terminal that's too small hides the question, and there Q quits at once" {
+  var player = Player()
+  asked = player.press("\rq")
+  player.session.resize((40, 10))
+  expect player.press("y ").contains("Paused") and not player.session.has_quit()
+  player.session.resize((80, 24))
+  expect player.look() == asked
+  player.session.resize((40, 10))
+  _ = player.press("q")
+  expect player.session.has_quit()
+}
+
 test "a missed kind comes back, and is in the report" {
   var player = Player()
   _ = player.play_scene(is_alert: false)

@@ -41,9 +41,11 @@ the screen.
   two sets of lights are never both off red.
 - **Blame.** The referee finds a violation exactly when the paths share a tile, the accused has gone
   over their line, and just before that the other had priority and was close. Close starts four
-  tiles before the other's line, two on foot, or six before the meeting place on a roundabout. A
-  scene's list has every violation, and nothing else. It's only tested that the routes and lines are
-  laid out as drawn, that the traffic records its moves in order, and who counts as on the ring.
+  tiles before the other's line, two on foot, or six before the meeting place on a roundabout. It
+  ends two tiles after the meeting place, or on foot five tiles after the line, at the far kerb. So
+  going over a zebra's line with someone on the road is always a violation. A scene's list has every
+  violation, and nothing else. It's only tested that the routes, lines and kerbs are laid out as
+  drawn, that the traffic records its moves in order, and who counts as on the ring.
 - **Agreement.** Wherever a scene is frozen, the verdicts on a pair, named one way round and the
   other, never give priority to both. This rests on the check below that no two wrong each other.
   The wording of the verdicts is only tested.
@@ -54,6 +56,9 @@ the screen.
   once for each rule that it broke. That a scene does end is only tested.
 - **Second chances.** If a move isn't caught, the lesson can't end until a later scene has a
   violation of the same kind. When and where it comes back is only tested.
+- **Stray keys.** Asking whether to quit, and going back, leaves the game exactly as it was, however
+  long that takes. Carrying on never loses a score or leaves the report. Which key does what is only
+  tested.
 
 ## What's checked as it runs
 
@@ -67,6 +72,8 @@ and is fair. It's proved that no scene is shown without passing that check. In a
   They may have been waiting for someone else too.
 - No lawful move is a near thing. Half a second sooner or later, it still wouldn't be a violation.
 - No two road users wrong each other.
+- A vehicle that goes over a crossing's line while someone is on foot on the road there, or just as
+  they step out, has committed a violation against them.
 
 It's only tested that the check means the first three, and that a fair scene is always found.
 
@@ -78,9 +85,12 @@ It's only tested that the check means the first three, and that a fair scene is 
 - The referee agrees with a second one that's written separately, on staged scenes and random
   traffic.
 - Careful road users break no rule, even among careless ones, and nobody drives through anybody.
+- Careful traffic only goes over a crossing's line once it has been empty for half a second.
 - A red or amber light is only passed when that can be called.
 - Only a roundabout has right turns from opposite sides. Any other two paths that cross are decided
   by a rule that's listed beside the map, unless the lights hold both.
-- What a verdict says of someone's light, or of their being on the ring or at the zebra, is so in
-  its replay. The rest of the wording and the replay are tested by example.
+- What a verdict says of someone's light, or of their being on the ring, at the zebra, on the road
+  or at the far kerb, is so in its replay. The rest of the wording and the replay are tested by
+  example.
 - `--seed` repeats the traffic, and whole lessons are played by the keys.
+- While the terminal is big enough, no one key but Ctrl-C ends a lesson.

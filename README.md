@@ -21,14 +21,14 @@ It needs a UTF-8 terminal of at least 80 by 24. Color helps, but isn't needed.
 | Backspace | Takes back the first name |
 | Esc or Space | Unfreezes without making a call |
 | N | Starts another lesson, at the report |
-| Q | Quits, and prints how you did. During a lesson it asks first: Y quits, and any other key goes back |
+| Q | Quits, and prints how you did. During a lesson it asks first, and only Y confirms |
 | Ctrl-C | Quits at once |
 
 It's a violation if, at the moment somebody goes over their line, their path crosses or joins that
-of someone who has priority and is close. Close means on the dotted stretch or beyond it, and not yet
-past, whether they're moving or not. On a roundabout, it means within a quarter turn. A vehicle is
-past once it has left the place where the paths meet. Someone on foot at a zebra or a pelican is past
-only once they've reached the far kerb, whichever lane the vehicle is in.
+of someone who has priority and is close. Close means on the dotted stretch or beyond it, and not
+yet past, whether they're moving or not. On a roundabout, it means within a quarter turn. A vehicle
+is past once it has left the place where the paths meet. Someone on foot at a zebra or a pelican is
+past only once they've reached the far kerb, whichever lane the vehicle is in.
 
 ## What's proved
 

@@ -151,28 +151,47 @@ pub fn broken_rule(scene: Scene, offender: Int, victim: Int) -> Rule? {
   if judge_going(accused, other, Int.max_value()) is :violation(rule) { rule } else { none }
 }
 
+// `found` has all that `offender` did to the first `count` road users.
+spec fn lists_victims(found: [Violation], scene: Scene, offender: Int, count: Int) -> Bool {
+  every victim in 0..count {
+    if broken_rule(scene, offender, victim) is not none {
+      found.any(each => each.offender == offender and each.victim == victim)
+    }
+  }
+}
+
+spec fn is_timed_at_line(scene: Scene, violation: Violation) -> Bool {
+  offender = scene.users.get(violation.offender) else return false
+  victim = scene.users.get(violation.victim) else return false
+  meeting.between(offender.route, victim.route) is some(place)
+    and offender.arrivals.get(place.own.line.step) is some(went)
+    and went == violation.moment + 1
+}
+
 // Every violation in the scene, earliest first.
 pub fn violations(scene: Scene) -> List<Violation> {
   // None is left out, and none is made up.
   claim every offender in 0..scene.users.size {
-    every victim in 0..scene.users.size {
-      if broken_rule(scene, offender, victim) is not none {
-        result.any(each => each.offender == offender and each.victim == victim)
-      }
-    }
+    lists_victims(result, scene, offender, scene.users.size)
   }
 
   claim every each in result { broken_rule(scene, each.offender, each.victim) == each.rule }
 
   // The time to call it starts when the offender goes over the line.
-  claim every each in result {
-    meeting.between(scene.users[each.offender].route, scene.users[each.victim].route) is some(place)
-      and scene.users[each.offender].arrivals[place.own.line.step] == each.moment + 1
-  }
+  claim every each in result { is_timed_at_line(scene, each) }
 
   var found = List<Violation>()
   for offender, accused in scene.users {
+    invariant every done in 0..offender { lists_victims(found, scene, done, scene.users.size) }
+    invariant every each in found { broken_rule(scene, each.offender, each.victim) == each.rule }
+    invariant every each in found { is_timed_at_line(scene, each) }
+
     for victim, other in scene.users {
+      invariant every done in 0..offender { lists_victims(found, scene, done, scene.users.size) }
+      invariant lists_victims(found, scene, offender, victim)
+      invariant every each in found { broken_rule(scene, each.offender, each.victim) == each.rule }
+      invariant every each in found { is_timed_at_line(scene, each) }
+
       if judge_going(accused, other, Int.max_value()) is :violation(rule) {
         place = meeting.between(accused.route, other.route) else panic("a violation has no place")
         moment = accused.arrivals[place.own.line.step] - 1

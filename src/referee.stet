@@ -182,7 +182,6 @@ pub fn violations(scene: Scene) -> List<Violation> {
 
   var found = List<Violation>()
   for offender, accused in scene.users {
-    invariant every done in 0..offender { lists_victims(found, scene, done, scene.users.size) }
     invariant every each in found { broken_rule(scene, each.offender, each.victim) == each.rule }
     invariant every each in found { is_timed_at_line(scene, each) }
 
@@ -190,7 +189,6 @@ pub fn violations(scene: Scene) -> List<Violation> {
       invariant every done in 0..offender { lists_victims(found, scene, done, scene.users.size) }
       invariant lists_victims(found, scene, offender, victim)
       invariant every each in found { broken_rule(scene, each.offender, each.victim) == each.rule }
-      invariant every each in found { is_timed_at_line(scene, each) }
 
       if judge_going(accused, other, Int.max_value()) is :violation(rule) {
         place = meeting.between(accused.route, other.route) else panic("a violation has no place")

@@ -4,18 +4,24 @@
 None.
 
 ## Rules that must always hold
+Rules 1 to 8 hold in a practice as they do in a lesson.
+
 1. Nobody is blamed unless their path crossed that of someone who had priority and was close enough
    to be affected.
 2. If I name a real violation I get the credit, once, whether or not the scene planned it.
 3. Two road users are never each told to wait for the other. Priority may change hands with the
    lights, but at any one freeze, the two verdicts on a pair agree.
 4. Everything that I need to judge a violation was on the screen before it happened.
-5. A kind of mistake that I missed comes back before the lesson ends.
+5. A kind of mistake that I missed comes back before the lesson or the practice that I missed it in
+   ends.
 6. Road users who aren't making a mistake keep to the rules, and nobody drives through anybody.
 7. In every scene that's shown, a vehicle that goes over a crossing's line while someone is on foot
    on the road there has committed a violation that I can call.
 8. Being asked whether to quit, and going back, changes nothing: no time passes, and nothing is
    caught, missed or wrong.
+9. With a record that can be saved, however the game stops, every result that I was shown is in it
+   exactly once, and the file still opens.
+10. Quitting never cancels a second chance that's in my record.
 
 ## Other rules that a player would notice
 - The rules are British: a simplified part of the Highway Code, with traffic keeping left.
@@ -41,11 +47,32 @@ None.
 - Naming the right two the wrong way round counts as a miss, since the replay gives the answer.
 - Any other wrong call is counted and explained, and a real violation can still be caught after it.
 - Anyone who has appeared in the scene can be named, even after they've left.
-- A missed kind comes back after at least one other scene, while the ten last, and at another
-  junction if its rule applies at one. If it's missed again it comes back again, with no limit.
-  Missing it again before it has come back adds no scene, and doesn't put that one off.
+- A missed kind comes back after at least one other scene, while the ten or the five last, and at
+  another junction than that miss's if its rule applies at one. If it's missed again it comes back
+  again, with no limit. Missing it again before it has come back adds no scene, and doesn't put that
+  one off.
+- A kind is owed until a second chance for it reaches "End of the scene" without that kind being
+  missed in it. Catching it in any other scene settles nothing. Missing it again keeps its place
+  among what's owed.
+- A lesson opens with a second chance for each owed kind, longest owed first. Each avoids the
+  junction of that kind's latest miss, even one in an earlier of those scenes. One that's missed
+  comes back after the first of the ten.
+- A miss counts when it's shown, so quitting before then isn't one. Wrong calls aren't in the record.
+- The weakest rule has the most misses in its last ten results. Ties go to the fewest catches in
+  them, and then to the first listed.
+- A practice has five scenes where its rule applies, with no junction twice running among them if
+  there are several. One, never the first, has no planned mistake. Kinds that were owed before it
+  wait for the next lesson, unless they're missed in it.
+- A practice uses up none of a seed's lessons, and each practice has new scenes.
 - One of the ten scenes has no planned mistake, and the last two may have two.
 - The game pauses while the terminal is too small. Q then quits at once, and no other key answers a
   question that's out of sight.
 - When asked whether to quit, every key but Y and Ctrl-C only goes back, even Q and Ctrl-Z.
-- Nothing is saved between runs, so a miss only comes back in the same lesson.
+- A record's file that can't be read or created, isn't a whole record, or is in use by another game
+  is left untouched, and the game exits with 1. An empty file isn't a whole record.
+- A save that fails is tried again at the next change to the record, and when the game ends, even by
+  Ctrl-C or a signal.
+- Two paths join if they go on together from where they meet, even if they part later, as on a
+  roundabout. Otherwise they cross.
+- A roundabout's replay dots the quarter turn before the entry where the two paths meet. If they
+  don't meet, nothing is dotted.

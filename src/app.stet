@@ -2,7 +2,8 @@
 import random { Rng }
 import ./director
 import ./fairness
-import ./lesson { Lesson }
+import ./lesson { Lesson, Slot }
+import ./record { Record }
 import ./referee
 import ./round { Pair, Round, Verdict }
 import ./rules { Rule }
@@ -26,6 +27,7 @@ pub type App {
   pub readonly stage: Stage = :welcome,
   pub readonly lesson: Lesson,
   pub readonly round: Round,
+  pub readonly record: Record,
   course_rng: Rng,
   revision_rng: Rng,  // Second chances have their own, so that a miss changes no other scene.
 }
@@ -62,11 +64,11 @@ spec fn App.brings_back(self, rule: Rule) -> Bool {
 
 spec fn App.credits(self) -> Int { Rule.all.sum(rule => @lesson.caught(rule)) }
 
-pub fn App.new(seed: Int) -> App {
-  var rng = random.new(seed)
-  first = Lesson.new(edit rng)
-  round = Round.new(director.stage(first.slot.plan, edit rng))
-  App { lesson: first, round, course_rng: rng, revision_rng: random.stream(seed, 1) }
+pub fn App.new(seed: Int, take record: Record = Record.new()) -> App {
+  var course_rng = random.new(seed), revision_rng = random.stream(seed, 1)
+  lesson = Lesson.new(record.owed, edit course_rng, edit revision_rng)
+  round = round_for(lesson.slot, edit course_rng, edit revision_rng)
+  App { lesson, round, record, course_rng, revision_rng }
 }
 
 pub fn App.tick(edit self) {
@@ -76,8 +78,10 @@ pub fn App.tick(edit self) {
   }
 
   match @stage {
-    :watching if @round.is_over() => @stage = :scene_over
-    :watching => if @round.advance() is some(verdict) { @stage = review(edit @lesson, verdict) }
+    :watching if @round.is_over() => @end_scene()
+    :watching => if @round.advance() is some(verdict) {
+      @stage = review(edit @lesson, edit @record, verdict)
+    }
     :reviewing(verdict, frame) => @stage = :reviewing(verdict, frame + 1)
     :welcome | :briefing | :naming(_) | :scene_over | :finished | :asking_to_quit(_) => {}
   }
@@ -111,7 +115,7 @@ pub fn App.carry_on(edit self) {
 }
 
 pub fn App.start_another_lesson(edit self) {
-  if @stage is :finished { self = App.new(@course_rng.below(Int.max_value())) }
+  if @stage is :finished { self = App.new(@course_rng.below(Int.max_value()), @record) }
 }
 
 pub fn App.freeze(edit self) {
@@ -140,7 +144,7 @@ pub fn App.name(edit self, id: Int) {
   }
 
   if @stage is :naming(some(accused)) {
-    @stage = review(edit @lesson, @round.call(Pair { accused, other: id }))
+    @stage = review(edit @lesson, edit @record, @round.call(Pair { accused, other: id }))
   } else {
     @stage = :naming(id)
   }
@@ -164,19 +168,33 @@ pub fn App.go_back(edit self) {
   if @stage is :asking_to_quit(interrupted) { @stage = interrupted }
 }
 
-fn review(edit lesson: Lesson, verdict: Verdict) -> Stage {
+fn review(edit lesson: Lesson, edit record: Record, verdict: Verdict) -> Stage {
   lesson.record(verdict.outcome)
+  record.add(verdict.outcome, lesson.slot.plan.junction)
   :reviewing(verdict, 0)
+}
+
+// The lesson stops owing a kind as its second chance begins, so it only owes it now if it was
+// missed again.
+fn App.end_scene(edit self) {
+  proved require @stage is :watching and @round.is_over()
+
+  @stage = :scene_over
+  if @lesson.slot.revises is some(rule) and not @lesson.owes(rule) { @record.settle(rule) }
 }
 
 fn App.next_scene(edit self) {
   proved require @stage is :scene_over
 
   if @lesson.advance(edit @revision_rng) {
-    edit rng = if @lesson.slot.revises is none { @course_rng } else { @revision_rng }
-    @round = Round.new(director.stage(@lesson.slot.plan, edit rng))
+    @round = round_for(@lesson.slot, edit @course_rng, edit @revision_rng)
     @stage = :briefing
   } else {
     @stage = :finished
   }
+}
+
+fn round_for(slot: Slot, edit course_rng: Rng, edit revision_rng: Rng) -> Round {
+  edit rng = if slot.revises is none { course_rng } else { revision_rng }
+  Round.new(director.stage(slot.plan, edit rng))
 }

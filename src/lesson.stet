@@ -3,14 +3,16 @@
 import random { Rng }
 import ./director { Plan }
 import ./junction { Junction }
+import ./record { Owed }
 import ./round { Outcome }
 import ./rules { Rule }
 
 // `revises` is the missed kind of mistake that the scene brings back.
 pub data Slot { plan: Plan, revises: Rule? = none }
 
-// A missed kind of mistake, and the scene that it was missed in.
-data Debt { rule: Rule, scene_number: Int, junction: Junction }
+// A missed kind of mistake, and the scene that it was missed in, which is none if that was before
+// this lesson.
+data Debt { rule: Rule, scene_number: Int?, junction: Junction }
 
 pub type Lesson {
   pub readonly slot: Slot,
@@ -31,7 +33,8 @@ const introductions: List<(Junction, Rule)> = [
   (:pelican, :lights),
 ]
 
-pub fn Lesson.new(edit rng: Rng) -> Lesson {
+// It opens with a second chance for each kind that's `owed`.
+pub fn Lesson.new(owed: [Owed], edit rng: Rng, edit revision_rng: Rng) -> Lesson {
   var course = introductions.map(((place, rule)) => Plan { junction: place, mistakes: [rule] })
 
   // The player can't count on exactly one mistake in each scene.
@@ -41,8 +44,15 @@ pub fn Lesson.new(edit rng: Rng) -> Lesson {
     course.push(Plan { junction: place, mistakes: rng.sample(place.rules(), rng.between(1, 2)) })
   }
 
-  first = course.remove(0)
-  Lesson { slot: Slot { plan: first }, course }
+  var debts =
+    owed.map(each => Debt { rule: each.rule, scene_number: none, junction: each.junction })
+  slot = if debts.is_empty() {
+    Slot { plan: course.remove(0) }
+  } else {
+    revision(debts.remove(0), edit revision_rng)
+  }
+
+  Lesson { slot, course, debts }
 }
 
 // How many scenes there will be, if nothing more is missed.
@@ -56,8 +66,12 @@ pub fn Lesson.record(edit self, outcome: Outcome) {
   }
 
   @outcomes.push(outcome)
-  if outcome is :missed(rule) | :swapped(rule) and not @owes(rule) {
-    @debts.push(Debt { rule, scene_number: @scene_number, junction: @slot.plan.junction })
+  if outcome is :missed(rule) | :swapped(rule) {
+    place = @slot.plan.junction
+    match @debts.find_where(debt => debt.rule == rule) {
+      some(index) => if @debts[index].scene_number is none { @debts[index].junction = place }
+      none => @debts.push(Debt { rule, scene_number: @scene_number, junction: place })
+    }
   }
 }
 
@@ -74,9 +88,7 @@ pub fn Lesson.advance(edit self, edit rng: Rng) -> Bool {
   claim if result { @scene_number == old @scene_number + 1 }
 
   if @is_revision_due() {
-    debt = @debts.remove(0)
-    plan = Plan { junction: junction_for(debt, edit rng), mistakes: [debt.rule] }
-    @slot = Slot { plan, revises: debt.rule }
+    @slot = revision(@debts.remove(0), edit rng)
   } else if @course.is_empty() {
     return false
   } else {
@@ -87,17 +99,19 @@ pub fn Lesson.advance(edit self, edit rng: Rng) -> Bool {
   true
 }
 
-// While the course lasts, one of its scenes comes between a miss and its revision, and between any
-// two revisions.
+// What was owed from before comes first. Then, while the course lasts, one of its scenes comes
+// between a miss and its revision, and between any two revisions.
 fn Lesson.is_revision_due(self) -> Bool {
   oldest = @debts.first() else return false
-  @course.is_empty() or (oldest.scene_number < @scene_number and @slot.revises is none)
+  missed_in = oldest.scene_number else return true
+  @course.is_empty() or (missed_in < @scene_number and @slot.revises is none)
 }
 
 // It comes back at a different junction, if the rule applies at another.
-fn junction_for(debt: Debt, edit rng: Rng) -> Junction {
+fn revision(debt: Debt, edit rng: Rng) -> Slot {
   others = Junction.all.filter(place => place != debt.junction and place.rules().has(debt.rule))
-  rng.choice(others) else debt.junction
+  plan = Plan { junction: rng.choice(others) else debt.junction, mistakes: [debt.rule] }
+  Slot { plan, revises: debt.rule }
 }
 
 pub fn Lesson.caught(self, rule: Rule) -> Int {

@@ -1,7 +1,12 @@
+fn lesson_owing(owed: [Owed], seed: Int) -> Lesson {
+  var rng = random.new(seed), revision_rng = random.stream(seed, 1)
+  Lesson.new(owed, edit rng, edit revision_rng)
+}
+
 // Plays a whole lesson, missing the planned mistakes of the scenes with these numbers.
-fn play(seed: Int, missed_scenes: [Int]) -> List<Slot> {
+fn play(seed: Int, missed_scenes: [Int], owed: [Owed] = []) -> List<Slot> {
   var rng = random.new(seed), slots = List<Slot>()
-  var lesson = Lesson.new(edit rng)
+  var lesson = lesson_owing(owed, seed)
   loop {
     slots.push(lesson.slot)
     for rule in copy lesson.slot.plan.mistakes {
@@ -45,8 +50,7 @@ test "every miss comes back, and the course is still finished" (
 }
 
 test "a swapped call is a miss, and a false alarm isn't" {
-  var rng = random.new(1)
-  var lesson = Lesson.new(edit rng)
+  var lesson = lesson_owing([], 1)
   for outcome in [
     Outcome.swapped(:zebra),
     :mistaken,
@@ -59,4 +63,39 @@ test "a swapped call is a miss, and a false alarm isn't" {
 
   expect Rule.all.filter(rule => lesson.owes(rule)) == [:zebra] and lesson.scene_count() == 11
   expect (lesson.caught(:lights), lesson.missed(:zebra), lesson.false_alarms()) == (1, 2, 1)
+}
+
+test "a lesson opens with what's owed, in order, away from where it was missed" (seed: Int) {
+  var rng = random.new(seed)
+  owed = rng.sample(Rule.all, rng.between(1, 6)).map(rule => {
+    places = Junction.all.filter(place => place.rules().has(rule))
+    Owed { rule, junction: places[rng.below(places.size)] }
+  })
+
+  slots = play(seed, [], owed)
+  expect lesson_owing(owed, seed).scene_count() == owed.size + 10
+  expect slots[owed.size..] == play(seed, [])
+  for index, Owed { rule, junction } in owed {
+    Slot { plan, revises } = slots[index]
+    expect revises == rule and plan.mistakes == [rule] and plan.junction.rules().has(rule)
+    expect (plan.junction == junction) == (rule is :zebra | :roundabout | :cycle_lane)
+  }
+}
+
+const owed_twice = [
+  Owed { rule: :zebra, junction: :zebra },
+  Owed { rule: :give_way, junction: :t_junction },
+]
+
+test "an opening second chance that's missed comes back after the first of the ten" (seed: Int) {
+  slots = play(seed, [1], owed_twice)
+  expect slots[..4].map(slot => slot.revises) == [:zebra, :give_way, none, :zebra]
+  expect slots.size == 13
+}
+
+test "an opening second chance avoids the junction of a miss just before it" (seed: Int) {
+  var lesson = lesson_owing(owed_twice, seed), rng = random.new(seed)
+  lesson.record(:missed(:give_way))
+  expect lesson.advance(edit rng) and lesson.scene_count() == 12
+  expect lesson.slot.revises == :give_way and lesson.slot.plan.junction != :zebra
 }

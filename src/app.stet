@@ -16,6 +16,7 @@ pub type Stage =
   | reviewing(Verdict, frame: Int)
   | scene_over
   | finished
+  | progress(Stage)        // It holds the page to go back to.
   | asking_to_quit(Stage)  // It holds the stage to go back to.
 
 // From the first briefing until the report, quitting would lose a lesson.
@@ -41,6 +42,14 @@ pub type App {
   claim if @stage is :scene_over | :finished { @round.is_over() }
   claim every rule: Rule {
     if @stage is :finished { not @lesson.owes(rule) }
+  }
+
+  // The progress page covers the welcome page or a report.
+  claim if @stage is :progress(page) {
+    page is :welcome or (page is :finished and @round.is_over())
+  }
+  claim every rule: Rule {
+    if @stage is :progress(:finished) { not @lesson.owes(rule) }
   }
 
   // Every miss is recorded.
@@ -83,7 +92,8 @@ pub fn App.tick(edit self) {
       @stage = review(edit @lesson, edit @record, verdict)
     }
     :reviewing(verdict, frame) => @stage = :reviewing(verdict, frame + 1)
-    :welcome | :briefing | :naming(_) | :scene_over | :finished | :asking_to_quit(_) => {}
+    :welcome | :briefing | :naming(_) | :scene_over | :finished => {}
+    :progress(_) | :asking_to_quit(_) => {}
   }
 }
 
@@ -110,12 +120,16 @@ pub fn App.carry_on(edit self) {
     :welcome => @stage = :briefing
     :briefing | :naming(_) | :reviewing(_, _) => @stage = :watching
     :scene_over => @next_scene()
-    :watching | :finished | :asking_to_quit(_) => {}
+    :watching | :finished | :progress(_) | :asking_to_quit(_) => {}
   }
 }
 
 pub fn App.start_another_lesson(edit self) {
   if @stage is :finished { self = App.new(@course_rng.below(Int.max_value()), @record) }
+}
+
+pub fn App.show_progress(edit self) {
+  if @stage is :welcome | :finished { @stage = :progress(@stage) }
 }
 
 pub fn App.freeze(edit self) {
@@ -162,10 +176,10 @@ pub fn App.ask_to_quit(edit self) {
 }
 
 pub fn App.go_back(edit self) {
-  claim if old @stage is :asking_to_quit(interrupted) { @stage == interrupted }
+  claim if old @stage is :asking_to_quit(before) | :progress(before) { @stage == before }
   claim identical(self, App { ..old self, stage: @stage })
 
-  if @stage is :asking_to_quit(interrupted) { @stage = interrupted }
+  if @stage is :asking_to_quit(before) | :progress(before) { @stage = before }
 }
 
 fn review(edit lesson: Lesson, edit record: Record, verdict: Verdict) -> Stage {

@@ -2,6 +2,7 @@
 import extra/tui { Run }
 import ./lesson { Lesson }
 import ./panel { faint, plain, strong }
+import ./record { Record, Tally }
 import ./round
 import ./rules { Rule }
 import ./signals
@@ -65,4 +66,30 @@ pub fn report(done: Lesson) -> List<List<Run>> {
   if weak.is_empty() { return rows + [[strong("You didn't miss a thing.", :green)]] }
   rows.push([strong("Worth another look")])
   rows + weak.map(rule => panel.rule_text(rule))
+}
+
+pub fn progress(record: Record) -> List<List<Run>> {
+  var rows: List<List<Run>> = [
+    [strong("YOUR PROGRESS", :yellow)],
+    [],
+    [faint("   Rule            Caught  Missed   Recent catches")],
+  ]
+  for index, rule in Rule.all {
+    tally = record.tally(rule)
+    counts = "{tally.caught}".pad_start(8) + "{tally.missed}".pad_start(8)
+    rows.push([
+      strong("{index + 1}  "),
+      strong(rule.title.pad_end(14), :cyan),
+      plain("{counts}   {recent_catches(tally).pad_end(20)}"),
+      strong(if record.owes(rule) { "owed  " } else { "      " }, :red),
+      strong(if rule == record.weakest() { "weakest" } else { "" }, :yellow),
+    ])
+  }
+
+  rows
+}
+
+fn recent_catches(tally: Tally) -> Text {
+  if tally.recent.is_empty() { return "not met yet" }
+  "{tally.lately(:caught)} of the last {tally.recent.size}"
 }

@@ -35,12 +35,14 @@ pub fn show(edit game: App) {
 
 // A replay can begin by itself, so Space, which may be on its way down, doesn't end one.
 fn handle_events(edit game: App) {
-  if game.stage is :welcome | :finished and is_letter_pressed('Q') { ui.quit() }
+  if game.stage is :welcome | :finished | :progress(_) and is_letter_pressed('Q') { ui.quit() }
+  if game.stage is :welcome | :finished and is_letter_pressed('P') { game.show_progress() }
   if game.stage.is_in_lesson() and is_letter_pressed('Q') { game.ask_to_quit() }
 
   match copy game.stage {
     :welcome | :briefing | :scene_over => if ui.is_pressed(:enter) { game.carry_on() }
     :finished => if is_letter_pressed('N') { game.start_another_lesson() }
+    :progress(_) => if ui.is_pressed(:escape) { game.go_back() }
     :reviewing(_, _) => {
       if ui.every("replay", signals.tick_length) { game.tick() }
       if ui.is_pressed(:enter) { game.carry_on() }
@@ -78,6 +80,7 @@ fn screen(game: App) -> Frame {
   match game.stage {
     :welcome => draw_page(edit frame, pages.welcome())
     :finished => draw_page(edit frame, pages.report(game.lesson))
+    :progress(_) => draw_page(edit frame, pages.progress(game.record))
     :briefing | :watching | :naming(_) | :reviewing(_, _) | :scene_over =>
       draw_scene(edit frame, game, game.stage)
     :asking_to_quit(interrupted) => draw_scene(edit frame, game, interrupted)
@@ -137,7 +140,7 @@ fn prompt(game: App) -> List<Run> {
     :scene_over if game.round.is_clean() => [strong("End of the scene. Nobody went out of turn.")]
     :scene_over => [strong("End of the scene. There were no more mistakes.")]
     :asking_to_quit(_) => [strong("Quit the lesson? Y quits. Any other key goes back.", :yellow)]
-    :welcome | :finished => []
+    :welcome | :finished | :progress(_) => []
   }
 }
 
@@ -179,14 +182,15 @@ fn in_color_of(id: Int, text: Str) -> Run { Run { text, style: sprites.name_styl
 
 fn key_help(game: App) -> List<Run> {
   keys: List<(Str, Str)> = match game.stage {
-    :welcome => [("Enter", "begin")]
+    :welcome => [("Enter", "begin"), ("P", "progress")]
     :briefing => [("Enter", "start the traffic")]
     :watching => [("Space", "freeze")]
     :naming(none) => [("Letter", "name them"), ("Esc", "never mind")]
     :naming(some(_)) => [("Letter", "name them"), ("Backspace", "change"), ("Esc", "never mind")]
     :reviewing(_, _) => [("Enter", "carry on")]
     :scene_over => [("Enter", "go on")]
-    :finished => [("N", "take another lesson")]
+    :finished => [("N", "take another lesson"), ("P", "progress")]
+    :progress(_) => [("Esc", "go back")]
     :asking_to_quit(_) => return []  // The question gives its own keys.
   }
 

@@ -1,7 +1,9 @@
 // A Session runs the view with no terminal.
 import ./meeting
 import ./onlooker { Glance }
+import ./record { Record }
 import ./referee { Violation }
+import ./round { Outcome }
 import ./samples
 import ./scene { Scene }
 
@@ -182,11 +184,11 @@ fn keys_except(left_out: Str) -> List<Text> {
   )
 }
 
-test "only N, Q and Ctrl-C leave the report" {
+test "only N, P, Q and Ctrl-C leave the report" {
   var player = Player()
   for _ in 0..10 { _ = player.play_scene(is_alert: true) }
   report = player.look()
-  for key in keys_except("nNqQ\x03") {
+  for key in keys_except("nNpPqQ\x03") {
     is_kept = player.press(key) == report and not player.session.has_quit()
     expect (key, is_kept) == (key, true)
   }
@@ -358,4 +360,53 @@ test "all that decides a violation can be read through the traffic, for 1.5 s" (
   }
 
   expect game.stage is :finished and game.lesson.scene_number == 10
+}
+
+// A player at the welcome page, who has had each of these outcomes so many times.
+fn Player.returning(history: [(Outcome, Int)], seed: Int = 1) -> Player {
+  var kept = Record.new()
+  for (outcome, times) in history {
+    for _ in 0..times { kept.add(outcome, :crossroads) }
+  }
+
+  Player { game: App.new(seed, kept), session: ui.Session.new((80, 24)) }
+}
+
+// The screen's lines, with a single space between words.
+fn lines_of(shown: Str) -> List<Text> { shown.lines().map(line => line.words().list().join(" ")) }
+
+const mixed_history: List<(Outcome, Int)> = [
+  (:missed(:give_way), 5),
+  (:caught(:give_way), 10),
+  (:caught(:right_turn), 8),
+  (:missed(:right_turn), 2),
+  (:caught(:roundabout), 1),
+  (:missed(:roundabout), 2),
+  (:caught(:lights), 3),
+]
+
+test "the progress page numbers the rules, and marks what's owed and the weakest" {
+  var player = Player.returning(mixed_history)
+  expect lines_of(player.press(each("p", "P")))[5..11] == [
+    "1 Give way 10 5 10 of the last 10 owed",
+    "2 Turning right 8 2 8 of the last 10 owed",
+    "3 Zebra 0 0 not met yet",
+    "4 Roundabout 1 2 1 of the last 3 owed weakest",
+    "5 Cycle lane 0 0 not met yet",
+    "6 Lights 3 0 3 of the last 3",
+  ]
+}
+
+test "Esc goes back from the progress page to the report or the welcome page, and Q quits at once" {
+  var player = Player()
+  for _ in 0..10 { _ = player.play_scene(is_alert: true) }
+  page = player.press(each("", "n"))
+  expect player.press("p").contains("YOUR PROGRESS") and player.press("\x1b") == page
+  _ = player.press("pq")
+  expect player.session.has_quit()
+}
+
+test "P doesn't open the progress page during a scene" {
+  var player = Player.after_steps(each(0..=5))
+  expect not player.press("p").contains("YOUR PROGRESS")
 }

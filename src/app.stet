@@ -31,6 +31,8 @@ pub type App {
   pub readonly record: Record,
   course_rng: Rng,
   revision_rng: Rng,  // Second chances have their own, so that a miss changes no other scene.
+  practice_rng: Rng,  // It lasts from lesson to lesson, so that no two practices are alike.
+  lesson_seed: Int,   // The seed of the first lesson that hasn't been finished.
 }
   // The scene on the screen is fair, and has the mistakes that the lesson asked for.
   claim fairness.is_fair(@round.scene)
@@ -77,7 +79,8 @@ pub fn App.new(seed: Int, take record: Record = Record.new()) -> App {
   var course_rng = random.new(seed), revision_rng = random.stream(seed, 1)
   lesson = Lesson.new(record.owed, edit course_rng, edit revision_rng)
   round = round_for(lesson.slot, edit course_rng, edit revision_rng)
-  App { lesson, round, record, course_rng, revision_rng }
+  practice_rng = random.stream(seed, 2)
+  App { lesson, round, record, course_rng, revision_rng, practice_rng, lesson_seed: seed }
 }
 
 pub fn App.tick(edit self) {
@@ -125,11 +128,22 @@ pub fn App.carry_on(edit self) {
 }
 
 pub fn App.start_another_lesson(edit self) {
-  if @stage is :finished { self = App.new(@course_rng.below(Int.max_value()), @record) }
+  if @stage is :finished {
+    self = App { ..App.new(@lesson_seed, @record), practice_rng: @practice_rng }
+  }
 }
 
 pub fn App.show_progress(edit self) {
   if @stage is :welcome | :finished { @stage = :progress(@stage) }
+}
+
+pub fn App.practise(edit self, rule: Rule) {
+  if @stage is not :progress(_) { return }
+  @course_rng = random.new(@practice_rng.next())
+  @revision_rng = random.new(@practice_rng.next())
+  @lesson = Lesson.practice(rule, edit @course_rng)
+  @round = round_for(@lesson.slot, edit @course_rng, edit @revision_rng)
+  @stage = :briefing
 }
 
 pub fn App.freeze(edit self) {
@@ -204,6 +218,7 @@ fn App.next_scene(edit self) {
     @round = round_for(@lesson.slot, edit @course_rng, edit @revision_rng)
     @stage = :briefing
   } else {
+    if @lesson.practises is none { @lesson_seed = @course_rng.below(Int.max_value()) }
     @stage = :finished
   }
 }

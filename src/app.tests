@@ -1,3 +1,4 @@
+import ./junction { Junction }
 import ./referee { Violation }
 import ./scene { Scene }
 
@@ -28,11 +29,11 @@ fn App.play_scene(edit self, is_alert: Bool) {
   @carry_on()
 }
 
-// Plays a lesson from its welcome page, calling nothing in the scenes with these numbers. Returns
-// the scenes that weren't second chances.
+// Plays a lesson from its welcome page, or a practice, calling nothing in the scenes with these
+// numbers. Returns the scenes that weren't second chances.
 fn App.play_lesson(edit self, ignored: [Int]) -> List<Scene> {
   var scenes = List<Scene>()
-  @carry_on()
+  if @stage is :welcome { @carry_on() }
   while @stage is :briefing {
     if @lesson.slot.revises is none { scenes.push(@round.scene) }
     @play_scene(is_alert: not ignored.has(@lesson.scene_number))
@@ -132,4 +133,87 @@ test "the record adds up the reports of all its lessons" (seed: Int, ignored: Li
     expect app.record.tally(rule).caught == first.caught(rule) + app.lesson.caught(rule)
     expect app.record.tally(rule).missed == first.missed(rule) + app.lesson.missed(rule)
   }
+}
+
+fn App.begin_practice(edit self, rule: Rule) {
+  @show_progress()
+  @practise(rule)
+}
+
+test "misses in two practices, each left early, open the next lesson in that order" (seed: Int) {
+  var kept = Record.new(), places = List<Junction>()
+  for rule in [Rule.lights, :zebra] {
+    var app = App.new(seed, kept)
+    app.begin_practice(rule)
+    places.push(app.round.scene.junction)
+    violations = referee.violations(app.round.scene)
+    violation = violations.first_where(each => each.rule == rule) else panic("it wasn't staged")
+    app.carry_on()
+    while app.round.now <= violation.moment {
+      app.tick()
+      for other in violations {
+        if other.rule != rule and app.round.now == other.moment + 1 {
+          app.call(other.offender, other.victim)
+        }
+      }
+
+      if app.stage is :reviewing(_, _) { app.carry_on() }
+    }
+
+    app.call(violation.victim, violation.offender)
+    kept = app.record
+  }
+
+  var app = resumed(kept)
+  expect (app.lesson.slot.revises, app.lesson.scene_count()) == (:lights, 12)
+  expect app.round.scene.junction != places[0]
+  app.play_scene(is_alert: true)
+  expect app.lesson.slot.revises == :zebra
+}
+
+test "practising uses up none of a seed's lessons, and each practice is new" (seed: Int) {
+  var plain = App.new(seed), keen = App.new(seed), practices = List<List<Scene>>()
+  for _ in 0..2 {
+    for _ in 0..2 {
+      keen.begin_practice(:give_way)
+      scenes = keen.play_lesson([2])
+      is_new = not practices.has(scenes)
+      expect is_new
+      practices.push(scenes)
+      keen.start_another_lesson()
+    }
+
+    is_same = plain.play_lesson([]) == keen.play_lesson([])
+    expect is_same
+    plain.start_another_lesson()
+  }
+}
+
+// At the briefing of a Turning right practice whose first scene also has a Give way violation.
+fn practice_with_a_surprise() -> App {
+  for seed in 0..1000 {
+    var app = App.new(seed)
+    app.begin_practice(:right_turn)
+    if referee.violations(app.round.scene).any(each => each.rule == :give_way) { return app }
+  }
+
+  panic("no such scene was found")
+}
+
+test "in a practice, another kind of violation is caught under its own rule" {
+  var app = practice_with_a_surprise()
+  app.watch_scene(is_alert: true)
+  expect app.lesson.caught(:give_way) == 1 and app.record.tally(:give_way).caught == 1
+}
+
+test "in a practice, another kind of violation that's missed comes back before it ends" {
+  var app = practice_with_a_surprise(), revised = List<Rule>()
+  app.play_scene(is_alert: false)
+  expect app.record.owes(:give_way)
+  while app.stage is :briefing {
+    if app.lesson.slot.revises is some(rule) { revised.push(rule) }
+    app.play_scene(is_alert: true)
+  }
+
+  expect revised.has(:give_way) and app.owed() == []
 }

@@ -1,5 +1,5 @@
-// The series of scenes. A course goes through the junctions, and each kind of mistake that's missed
-// is owed a scene of its own.
+// The series of scenes. A course goes through the junctions, or practises one rule, and each kind
+// of mistake that's missed is owed a scene of its own.
 import random { Rng }
 import ./director { Plan }
 import ./junction { Junction }
@@ -15,6 +15,7 @@ pub data Slot { plan: Plan, revises: Rule? = none }
 data Debt { rule: Rule, scene_number: Int?, junction: Junction }
 
 pub type Lesson {
+  pub readonly practises: Rule? = none,
   pub readonly slot: Slot,
   pub readonly scene_number: Int = 1,
   pub readonly outcomes: List<Outcome> = [],
@@ -53,6 +54,20 @@ pub fn Lesson.new(owed: [Owed], edit rng: Rng, edit revision_rng: Rng) -> Lesson
   }
 
   Lesson { slot, course, debts }
+}
+
+const practice_scenes = 5
+
+pub fn Lesson.practice(rule: Rule, edit rng: Rng) -> Lesson {
+  quiet = rng.between(1, practice_scenes - 1)
+  var course = List<Plan>()
+  for index in 0..practice_scenes {
+    place = junction_for(rule, avoided: course.last()?.junction, rng: edit rng)
+    course.push(Plan { junction: place, mistakes: if index == quiet { [] } else { [rule] } })
+  }
+
+  first = course.remove(0)
+  Lesson { practises: rule, slot: Slot { plan: first }, course }
 }
 
 // How many scenes there will be, if nothing more is missed.
@@ -107,11 +122,15 @@ fn Lesson.is_revision_due(self) -> Bool {
   @course.is_empty() or (missed_in < @scene_number and @slot.revises is none)
 }
 
-// It comes back at a different junction, if the rule applies at another.
 fn revision(debt: Debt, edit rng: Rng) -> Slot {
-  others = Junction.all.filter(place => place != debt.junction and place.rules().has(debt.rule))
-  plan = Plan { junction: rng.choice(others) else debt.junction, mistakes: [debt.rule] }
-  Slot { plan, revises: debt.rule }
+  place = junction_for(debt.rule, avoided: debt.junction, rng: edit rng)
+  Slot { plan: Plan { junction: place, mistakes: [debt.rule] }, revises: debt.rule }
+}
+
+// A junction where the rule applies, which is only the avoided one if there's no other.
+fn junction_for(rule: Rule, avoided: Junction?, edit rng: Rng) -> Junction {
+  places = Junction.all.filter(place => place.rules().has(rule))
+  rng.choice(places.filter(place => place != avoided)) else places[0]
 }
 
 pub fn Lesson.caught(self, rule: Rule) -> Int {

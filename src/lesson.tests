@@ -5,8 +5,11 @@ fn lesson_owing(owed: [Owed], seed: Int) -> Lesson {
 
 // Plays a whole lesson, missing the planned mistakes of the scenes with these numbers.
 fn play(seed: Int, missed_scenes: [Int], owed: [Owed] = []) -> List<Slot> {
+  play_out(lesson_owing(owed, seed), seed, missed_scenes)
+}
+
+fn play_out(take lesson: Lesson, seed: Int, missed_scenes: [Int]) -> List<Slot> {
   var rng = random.new(seed), slots = List<Slot>()
-  var lesson = lesson_owing(owed, seed)
   loop {
     slots.push(lesson.slot)
     for rule in copy lesson.slot.plan.mistakes {
@@ -98,4 +101,27 @@ test "an opening second chance avoids the junction of a miss just before it" (se
   lesson.record(:missed(:give_way))
   expect lesson.advance(edit rng) and lesson.scene_count() == 12
   expect lesson.slot.revises == :give_way and lesson.slot.plan.junction != :zebra
+}
+
+test "a practice has five scenes for its rule, and every miss in it comes back" (
+  rule: Rule,
+  seed: Int,
+  missed: List<SceneNumber>,
+) {
+  var rng = random.new(seed)
+  slots = play_out(Lesson.practice(rule, edit rng), seed, missed.map(number => Int(number)))
+  five = slots.filter(slot => slot.revises is none).map(slot => slot.plan)
+  expect five.size == 5 and five.all(plan => plan.junction.rules().has(rule))
+  expect five.count(plan => plan.mistakes == [rule]) == 4 and five[0].mistakes == [rule]
+  expect five.count(plan => plan.mistakes == []) == 1
+  for index in 1..5 {
+    is_same = five[index].junction == five[index - 1].junction
+    expect is_same == (rule is :zebra | :roundabout | :cycle_lane)
+  }
+
+  for index, slot in slots {
+    if missed.any(number => number == index + 1) and slot.plan.mistakes != [] {
+      expect slots[index + 1..].any(later => later.revises == rule)
+    }
+  }
 }

@@ -4,14 +4,14 @@ import ./grid { Heading, Tile, Turn }
 import ./rules { Rule }
 import ./signals { Phase }
 
-pub table Junction | title: Str                    | middle_x: Int {
-  t_junction       | "T-junction"                  | 0
-  zebra            | "Zebra crossing"              | -3
-  crossroads       | "Crossroads"                  | 0
-  roundabout       | "Roundabout"                  | 0
-  cycle_lanes      | "Crossroads with cycle lanes" | 0
-  traffic_lights   | "Traffic lights"              | 0
-  pelican          | "Crossing with lights"        | 0
+pub table Junction | title: Str                    | short_title: Str | middle_x: Int {
+  t_junction       | "T-junction"                  | "T-junction"     | 0
+  zebra            | "Zebra crossing"              | "Zebra"          | -3
+  crossroads       | "Crossroads"                  | "Crossroads"     | 0
+  roundabout       | "Roundabout"                  | "Roundabout"     | 0
+  cycle_lanes      | "Crossroads with cycle lanes" | "Cycle lanes"    | 0
+  traffic_lights   | "Traffic lights"              | "Lights"         | 0
+  pelican          | "Crossing with lights"        | "Crossing"       | 0
 }
 
 // Who a route is for.

@@ -74,11 +74,11 @@ pub fn progress(record: Record) -> List<List<Run>> {
     [],
     [faint("   Rule            Caught  Missed   Recent catches")],
   ]
-  for index, rule in Rule.all {
+  for rule in Rule.all {
     tally = record.tally(rule)
     counts = "{tally.caught}".pad_start(8) + "{tally.missed}".pad_start(8)
     rows.push([
-      strong("{index + 1}  "),
+      strong("{digit(rule)}  "),
       strong(rule.title.pad_end(14), :cyan),
       plain("{counts}   {recent_catches(tally).pad_end(20)}"),
       strong(if record.owes(rule) { "owed  " } else { "      " }, :red),
@@ -88,6 +88,9 @@ pub fn progress(record: Record) -> List<List<Run>> {
 
   rows
 }
+
+// The rule's number on the progress page, and the key that practises it.
+pub fn digit(rule: Rule) -> Char { Char("123456"[Int(rule)]) }
 
 fn recent_catches(tally: Tally) -> Text {
   if tally.recent.is_empty() { return "not met yet" }

@@ -42,7 +42,13 @@ fn handle_events(edit game: App) {
   match copy game.stage {
     :welcome | :briefing | :scene_over => if ui.is_pressed(:enter) { game.carry_on() }
     :finished => if is_letter_pressed('N') { game.start_another_lesson() }
-    :progress(_) => if ui.is_pressed(:escape) { game.go_back() }
+    :progress(_) => {
+      if ui.is_pressed(:escape) { game.go_back() }
+      if ui.is_pressed(:enter) { game.practise(game.record.weakest()) }
+      for rule in Rule.all {
+        if ui.is_pressed(:char(pages.digit(rule))) { game.practise(rule) }
+      }
+    }
     :reviewing(_, _) => {
       if ui.every("replay", signals.tick_length) { game.tick() }
       if ui.is_pressed(:enter) { game.carry_on() }
@@ -113,12 +119,14 @@ fn draw_scene(edit frame: Frame, game: App, stage: Stage) {
 
 fn draw_heading(edit frame: Frame, game: App) {
   lesson = game.lesson
-  place =
-    " Scene {lesson.scene_number} of {lesson.scene_count()}: {game.round.scene.junction.title}"
   (caught, missed) =
     (Rule.all.sum(rule => lesson.caught(rule)), Rule.all.sum(rule => lesson.missed(rule)))
   score = "Caught {caught}  Missed {missed}  Wrong {lesson.false_alarms()} "
-  frame.put(0, 0, place.pad_end(columns - score.size) + score, Style { reverse: true })
+  topic = if lesson.practises is some(rule) { " {rule.title} |" } else { "" }
+  start = "{topic} Scene {lesson.scene_number} of {lesson.scene_count()}: "
+  (place, room) = (game.round.scene.junction, columns - start.size - score.size)
+  title = if place.title.size < room { place.title } else { place.short_title }
+  frame.put(0, 0, start + title.pad_end(room) + score, Style { reverse: true })
 }
 
 fn prompt(game: App) -> List<Run> {
@@ -190,7 +198,7 @@ fn key_help(game: App) -> List<Run> {
     :reviewing(_, _) => [("Enter", "carry on")]
     :scene_over => [("Enter", "go on")]
     :finished => [("N", "take another lesson"), ("P", "progress")]
-    :progress(_) => [("Esc", "go back")]
+    :progress(_) => [("1-6", "practise a rule"), ("Enter", "practise the weakest"), ("Esc", "back")]
     :asking_to_quit(_) => return []  // The question gives its own keys.
   }
 

@@ -278,7 +278,8 @@ test "a missed kind comes back, and is in the report" {
 }
 
 test "any keys at any time leave the game running" (seed: Int, steps: List<(u8, u8)>) {
-  var player = Player(seed)
+  var player = Player.returning(each([], mixed_history), seed)
+  _ = player.press(each("\r", "p"))
   for (choice, ticks) in steps.first_items(40) {
     events = player.session.active_events().filter(event => event is not :key(:char('q' | 'Q'), _))
     player.session.send_event(events[choice % events.size])
@@ -334,9 +335,9 @@ fn expect_legible(shown: Text, empty: Glance, played: Scene, violation: Violatio
   }
 }
 
-test "all that decides a violation can be read through the traffic, for 1.5 s" (seed: Int) {
-  var game = App.new(seed)
-  game.carry_on()
+// Plays from the first briefing to the report, reading each violation off the screen and calling
+// it.
+fn read_every_violation(edit game: App) {
   while game.stage is :briefing {
     empty = Glance(screen(game).text())
     violations = referee.violations(game.round.scene)
@@ -358,8 +359,21 @@ test "all that decides a violation can be read through the traffic, for 1.5 s" (
 
     game.carry_on()
   }
+}
 
+test "all that decides a violation can be read through the traffic, for 1.5 s" (seed: Int) {
+  var game = App.new(seed)
+  game.carry_on()
+  read_every_violation(edit game)
   expect game.stage is :finished and game.lesson.scene_number == 10
+}
+
+test "it can be read in a practice too" (seed: Int, rule: Rule) {
+  var game = App.new(seed)
+  game.show_progress()
+  game.practise(rule)
+  read_every_violation(edit game)
+  expect game.stage is :finished and game.lesson.scene_number == 5
 }
 
 // A player at the welcome page, who has had each of these outcomes so many times.
@@ -409,4 +423,66 @@ test "Esc goes back from the progress page to the report or the welcome page, an
 test "P doesn't open the progress page during a scene" {
   var player = Player.after_steps(each(0..=5))
   expect not player.press("p").contains("YOUR PROGRESS")
+}
+
+test "a digit practises that rule and Enter the weakest, and the heading names it" {
+  (key, title) = each(
+    ("1", "Give way"),
+    ("2", "Turning right"),
+    ("3", "Zebra"),
+    ("4", "Roundabout"),
+    ("5", "Cycle lane"),
+    ("6", "Lights"),
+    ("\r", "Roundabout"),
+  )
+  var player = Player.returning(mixed_history)
+  expect player.press("p07").contains("YOUR PROGRESS")
+  expect player.press(key).starts_with(" {title} | Scene 1 of 5: ")
+  expect player.slip(2, " ")
+}
+
+test "however long a practice goes on, its heading has room for the junction and the score" {
+  var player = Player.returning([])
+  _ = player.press(each("p1", "p2", "p5", "p6"))
+  for _ in 0..15 {
+    (heading, place) = (player.look().lines()[0], player.game.round.scene.junction)
+    expect [place.title, place.short_title].any(title => heading.contains(": {title} "))
+    expect heading.trim_end().ends_with("Wrong 0")
+    _ = player.play_scene(is_alert: false)
+  }
+}
+
+// Zebra and Roundabout are owed, and the player has pressed P and 4.
+fn Player.practising_roundabouts() -> Player {
+  var player = Player.returning([(:missed(:zebra), 1), (:missed(:roundabout), 1)])
+  _ = player.press("p4")
+  player
+}
+
+test "a practice with no misses has five scenes, and settles nothing" {
+  var player = Player.practising_roundabouts()
+  for number in 1..=5 {
+    expect player.look().contains("Scene {number} of 5: Roundabout")
+    _ = player.play_scene(is_alert: true)
+  }
+
+  expect player.look().contains("You didn't miss a thing.")
+  expect player.game.record.owed.map(owed => owed.rule) == [:zebra, :roundabout]
+}
+
+test "a miss in a practice comes back in it, and settles what was owed of that kind" {
+  var player = Player.practising_roundabouts()
+  _ = player.play_scene(is_alert: false)
+  for number in 2..=6 {
+    expect player.look().contains("Scene {number} of 6: Roundabout")
+    expect player.look().contains("Second chance.") == (number == 3)
+    _ = player.play_scene(is_alert: true)
+  }
+
+  report = player.look()
+  expect lines_of(report).has("Zebra 0 0") and player.game.lesson.missed(:roundabout) == 1
+  expect player.game.record.owed.map(owed => owed.rule) == [:zebra]
+  expect player.press("p") != report and player.press("\x1b") == report
+  expect player.press("n").contains("WHO SHOULD HAVE WAITED")
+  expect player.press("\r").starts_with(" Scene 1 of 11: Zebra crossing")
 }

@@ -1,5 +1,6 @@
 // What's remembered of one learner from lesson to lesson: how they've done at each rule, and which
 // kinds of mistake are owed a second chance.
+import json { Json }
 import ./junction { Junction }
 import ./round { Outcome }
 import ./rules { Rule }
@@ -18,6 +19,8 @@ pub type Record {
   tallies: Map<Rule, Tally>,
   pub readonly owed: List<Owed>,  // Longest owed first.
 }
+
+pub Record is Json { is_saved = true }
 
 pub fn Record.new() -> Record { Record { tallies: Map(), owed: [] } }
 

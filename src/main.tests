@@ -1,11 +1,12 @@
 // These tests run the real main on a fake terminal. Time is simulated, so waiting takes no time.
 import sockets { FakeSignals }
-import system { FakeEnv, FakeLog, FakeStdin, FakeStdout }
+import system { FakeDisk, FakeEnv, FakeLog, FakeStdin, FakeStdout }
 import unix { FakeTerminal }
 import ./referee
 import ./scene
 
 with Env = FakeEnv.new(),
+  Fs, Disk, FileInfo, FileControl = FakeDisk.new(),
   Log = FakeLog.new(),
   Signals = FakeSignals.new(),
   Stdin = FakeStdin { input: [], stays_open: true },
@@ -26,6 +27,7 @@ test "quitting partway prints the report so far" {
   Stdin.after(1s, "\r\r")
   Stdin.after(90s, "qy")
   expect main() == 0 and Stdout.out.contains("Worth another look\n")
+  expect Fs.files.is_empty()  // With no --record, nothing is written.
 }
 
 test "Q and then Y after a catch prints the report, with that catch" {

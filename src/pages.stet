@@ -1,4 +1,5 @@
 // The pages before and after the lesson.
+import unicode
 import extra/tui { Run }
 import ./lesson { Lesson }
 import ./panel { faint, plain, strong }
@@ -7,7 +8,14 @@ import ./round
 import ./rules { Rule }
 import ./signals
 
-pub fn welcome() -> List<List<Run>> {
+// The file that the record is kept in, if there is one, and whether it's up to date.
+pub data Keeping { file: Text? = none, is_saved: Bool = true }
+
+// What's left of a row of the welcome page, after the words before a file's name.
+const file_name_columns = 47
+
+pub fn welcome(record: Record, keeping: Keeping) -> List<List<Run>> {
+  owed = record.owed.map(each => each.rule.title).join(", ")
   [
     [strong("WHO SHOULD HAVE WAITED", :yellow)],
     [],
@@ -29,7 +37,6 @@ pub fn welcome() -> List<List<Run>> {
     [strong("3. "), plain("Type the letter of the one they should have waited for.")],
     [],
     [plain("It's only a violation if all three of these are true:")],
-    [],
     [
       strong("   Paths     ", :cyan),
       plain("They cross or merge. Arrows show where each will leave."),
@@ -46,6 +53,14 @@ pub fn welcome() -> List<List<Run>> {
         "A scene may have no mistakes, or several. Any kind that you miss will come back in a later scene."
       ),
     ],
+    [],
+    [
+      plain(match keeping.file {
+        some(name) => "Your record is kept in {unicode.truncate_start(name, file_name_columns)}"
+        none => "Your record lasts for this run only. To keep one, use --record FILE."
+      }),
+    ],
+    [if owed.is_empty() { plain("Nothing is owed.") } else { strong("Owed: {owed}.", :yellow) }],
   ]
 }
 

@@ -12,10 +12,16 @@ import ./record { Record }
 const copy_size = 4096
 const checksum_size = 9
 
-pub table Refusal | reason: LogLine {
-  not_whole       | "it isn't a whole record"
-  in_use          | "it's in use by another game"
-  replaced        | "another record has taken its place"
+table Reason | message: LogLine {
+  not_whole  | "it isn't a whole record"
+  in_use     | "it's in use by another game"
+  replaced   | "another record has taken its place"
+}
+
+pub type Refusal { file: Text, reason: Reason }
+
+pub Refusal is Shown {
+  fn text(self) -> LogLine { "{@file}: {@reason.message}" }
 }
 
 // Holds the locked file open until the game ends.
@@ -47,13 +53,13 @@ pub fn save(path: Path, record: Record, saved: Record) {
   // The file may have been removed since, or put back from a copy.
   if not (io.stat(path) is some(stat) and Lock.is_held(stat)) {
     (file, found) = lock_and_read(path)
-    if found != saved and found != Record.new() { fail Refusal.replaced }
+    if found != saved and found != Record.new() { fail refusal(file, :replaced) }
     new_stat = file.stat()
     Lock.hold(file, new_stat)
   }
 
   file = io.open_to_write(path, create: false)
-  if not Lock.is_held(file.stat()) { fail Refusal.replaced }
+  if not Lock.is_held(file.stat()) { fail refusal(file, :replaced) }
 
   // The copy that `open` would read is written last.
   for at in if read_copy(file, 0) is none { [0, copy_size] } else { [copy_size, 0] } {
@@ -69,9 +75,9 @@ fn lock_and_read(path: Path) -> (io.File, Record) {
   }
 
   file = io.open_to_write(path, create: false)
-  if file.size() != 2 * copy_size { fail Refusal.not_whole }
-  file.lock(0s) catch io.Error { reason: :busy, .. } { fail Refusal.in_use }
-  found = read_copy(file, 0) else read_copy(file, copy_size) else fail Refusal.not_whole
+  if file.size() != 2 * copy_size { fail refusal(file, :not_whole) }
+  file.lock(0s) catch io.Error { reason: :busy, .. } { fail refusal(file, :in_use) }
+  found = read_copy(file, 0) else read_copy(file, copy_size) else fail refusal(file, :not_whole)
 
   // A game that was killed may have left this copy in memory only, and the next save relies on it.
   file.sync()
@@ -89,7 +95,9 @@ fn read_copy(file: io.File, at: Int) -> Record? {
   block = try file.read_exact(at, copy_size)
   body = block[..copy_size - checksum_size]
   if block[body.size..] != checksum(body).bytes { return none }
-  json.decode_saved<Record>(body) catch _ { fail Refusal.not_whole }
+  json.decode_saved<Record>(body) catch _ { fail refusal(file, :not_whole) }
 }
 
 fn checksum(body: [u8]) -> Text { "{crc.crc32(0, body).hex(8)}\n" }
+
+fn refusal(file: io.File, reason: Reason) -> Refusal { Refusal { file: file.name, reason } }

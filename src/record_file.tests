@@ -54,14 +54,14 @@ test "a file that isn't a whole record is refused, and left as it was" {
     concat([later, checksum(later), whole]),
   )
   Fs.files["ann"] = contents
-  expect open("ann") fails Refusal.not_whole
+  expect open("ann") fails Refusal { reason: :not_whole, .. }
   expect Fs.files["ann"] == contents
 }
 
 test "a record stays in use through a save, under any of its names" {
   save("ann", catches(1), open("ann"))
   file_details.make_symlink("ann", "link")
-  expect open(each("ann", "./ann", "link")) fails Refusal.in_use
+  expect open(each("ann", "./ann", "link")) fails Refusal { reason: :in_use, .. }
   expect open("bob") == Record.new()
 }
 
@@ -100,7 +100,7 @@ test "a file that's removed, or put back from a copy, is saved to and locked aga
   save("ann", catches(1), open("ann"))
   if each(true, false) { io.remove("ann") } else { io.save("ann", io.read("ann")) }
   save("ann", catches(2), catches(1))
-  expect open("ann") fails Refusal.in_use
+  expect open("ann") fails Refusal { reason: :in_use, .. }
   expect reopened() == catches(2)
 }
 
@@ -108,6 +108,6 @@ test "a save doesn't overwrite another record that has taken the file's place" {
   _ = open("ann")
   other = encode_copy(catches(5)) + encode_copy(catches(5))
   io.save("ann", other)
-  expect save("ann", catches(1), catches(0)) fails Refusal.replaced
+  expect save("ann", catches(1), catches(0)) fails Refusal { reason: :replaced, .. }
   expect Fs.files["ann"] == other
 }

@@ -3,7 +3,7 @@ import extra/term_ui as ui
 import extra/tui { Frame, Run, Style }
 import ./app { App, Stage }
 import ./explain
-import ./pages
+import ./pages { Keeping }
 import ./panel { faint, plain, strong }
 import ./picture
 import ./replay
@@ -17,8 +17,9 @@ import ./sprites
 const columns = 80
 const rows = 24
 const page_margin = 5
+const not_saved = "Not saved"
 
-pub fn show(edit game: App) {
+pub fn show(edit game: App, keeping: Keeping) {
   ui.with_size((width, height) => {
     // Nothing may happen that the player couldn't see.
     if width < columns or height < rows {
@@ -28,7 +29,11 @@ pub fn show(edit game: App) {
 
     handle_events(edit game)
     ui.canvas(
-      (edit frame) => frame.put_frame((width - columns) / 2, (height - rows) / 2, screen(game))
+      (edit frame) => frame.put_frame(
+        (width - columns) / 2,
+        (height - rows) / 2,
+        screen(game, keeping),
+      )
     )
   })
 }
@@ -81,10 +86,10 @@ fn is_letter_pressed(letter: Char) -> Bool {
   ui.is_pressed(:char(letter)) or ui.is_pressed(:char(letter.lower_ascii()))
 }
 
-fn screen(game: App) -> Frame {
+fn screen(game: App, keeping: Keeping = Keeping {}) -> Frame {
   var frame = Frame.new((columns, rows))
   match game.stage {
-    :welcome => draw_page(edit frame, pages.welcome())
+    :welcome => draw_page(edit frame, pages.welcome(game.record, keeping))
     :finished => draw_page(edit frame, pages.report(game.lesson))
     :progress(_) => draw_page(edit frame, pages.progress(game.record))
     :briefing | :watching | :naming(_) | :reviewing(_, _) | :scene_over =>
@@ -94,6 +99,10 @@ fn screen(game: App) -> Frame {
 
   frame.put_row(1, rows - 2, prompt(game))
   frame.put_row(1, rows - 1, key_help(game))
+  if not keeping.is_saved {
+    frame.put_row(columns - not_saved.size - 1, rows - 1, [strong(not_saved, :red)])
+  }
+
   frame
 }
 

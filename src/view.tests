@@ -18,7 +18,9 @@ fn Player.new(seed: Int = 1) -> Player {
 
 fn Player.look(edit self) -> Text {
   edit game = @game
-  @session.render((edit provider) => with ui.View = edit provider { show(edit game) }).text()
+  @session
+    .render((edit provider) => with ui.View = edit provider { show(edit game, Keeping {}) })
+    .text()
 }
 
 fn Player.press(edit self, keys: Str) -> Text {
@@ -48,7 +50,9 @@ fn keys_for(accused: Int, other: Int) -> Text {
 test "the welcome page says that someone who's standing still can be close, and it fits" {
   shown = screen(App.new(1)).text()
   expect shown.contains("isn't yet past,") and shown.contains("whether they're moving or not.")
-  expect panel.wrapped(pages.welcome(), columns - 2 * page_margin).size <= rows - 4
+  fullest = Player.returning(Rule.all.map(rule => (Outcome.missed(rule), 1))).game.record
+  page = pages.welcome(fullest, each(Keeping {}, Keeping { file: "records/".repeat(30) }))
+  expect panel.wrapped(page, columns - 2 * page_margin).size <= rows - 4
 }
 
 test "the rules are on the screen before the traffic starts, and while it runs or is frozen" {
@@ -485,4 +489,26 @@ test "a miss in a practice comes back in it, and settles what was owed of that k
   expect player.press("p") != report and player.press("\x1b") == report
   expect player.press("n").contains("WHO SHOULD HAVE WAITED")
   expect player.press("\r").starts_with(" Scene 1 of 11: Zebra crossing")
+}
+
+test "the welcome page says how long the record lasts, and what's owed" {
+  new = screen(App.new(1)).text()
+  expect new.contains("Your record lasts for this run only.") and new.contains("Nothing is owed.")
+  game = Player.returning([(:missed(:lights), 1), (:missed(:zebra), 1)]).game
+  shown = screen(game, Keeping { file: "ann" }).text()
+  expect shown.contains("Your record is kept in ann") and shown.contains("Owed: Lights, Zebra.")
+}
+
+test "every screen can say Not saved, without hiding anything" {
+  var games = List.filled_by(6, steps => Player.after_steps(steps).game), player = Player()
+  for _ in 0..10 { _ = player.play_scene(is_alert: true) }
+  for keys in ["", "p", "\x1bn", "\rq"] {
+    _ = player.press(keys)
+    games.push(player.game)
+  }
+
+  for game in games {
+    (usual, warned) = (screen(game).text(), screen(game, Keeping { is_saved: false }).text())
+    expect warned.contains(" Not saved") and warned.starts_with(usual.trim_end())
+  }
 }

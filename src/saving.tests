@@ -1,0 +1,178 @@
+// These tests run whole games with --record on a simulated machine, at a seed whose scenes are
+// known.
+import extra/tui
+import server/scenarios {
+  HostProcess, becomes_true, power_loss, read_file, run_command, set_disk_fault, start_command,
+  wait, write_file,
+}
+import ./app { App }
+import ./main
+import ./referee { Violation }
+import ./scene
+
+fn screen_of(game: HostProcess) -> Text {
+  var pane = tui.Pane.new(80, 24, 0)
+  _ = pane.push(game.terminal_output().bytes)
+  pane.frame(0).text()
+}
+
+// Types the keys, and waits for the screen to show the text.
+fn press(game: HostProcess, keys: Str, expected: Str) {
+  game.type_text(keys)
+  expect becomes_true(1s, () => screen_of(game).contains(expected))
+}
+
+fn start_game(file: Str = "ann") -> HostProcess {
+  game = start_command("--seed 1 --record {file}", has_terminal: true)
+  press(game, "", "Your record is kept in {file}")
+  game
+}
+
+// The six rows of the progress page in a new game, with a single space between words.
+fn saved_progress() -> List<Text> {
+  game = start_game()
+  press(game, "p", "YOUR PROGRESS")
+  rows = screen_of(game).lines()[5..11].map(line => line.words().list().join(" "))
+  game.type_text("q")
+  expect game.wait_for_exit(1s) == 0
+  rows
+}
+
+// The one violation in the first or the second scene, and how long into the scene it comes.
+fn violation_in(scene_number: Int) -> (Violation, Duration) {
+  var app = App.new(1)
+  while app.lesson.scene_number < scene_number {
+    app.carry_on()
+    app.tick()
+  }
+
+  [violation] = referee.violations(app.round.scene) else panic("there isn't just one")
+  (violation, 100ms * (violation.moment - app.round.now))
+}
+
+// Goes on to that scene and watches it until a second after its violation. Returns the keys that
+// call it, and those that call it the wrong way round.
+fn watch(game: HostProcess, scene_number: Int) -> (Text, Text) {
+  (violation, delay) = violation_in(scene_number)
+  if scene_number > 1 {
+    press(game, "\r", "Watch for anyone")
+    wait(40s)
+  }
+
+  press(game, "\r", "Scene {scene_number} of 10")
+  game.type_text("\r")
+  wait(delay + 1s)
+  (offender, victim) = (scene.letter(violation.offender), scene.letter(violation.victim))
+  (" {offender}{victim}", " {victim}{offender}")
+}
+
+test "what was shown is in the record once, however the game stops" with scenarios {
+  scenarios.run(main.main, autostart: false, () => {
+    game = start_game()
+    (call, swapped) = watch(game, 1)
+    press(game, call, "Well spotted!")
+    press(game, "\r" + swapped, "No violation there")
+    press(game, "\r" + call, "Already counted")
+    press(game, watch(game, 2).1, "The other way round")
+    match each("kill", "power cut", "hangup", "Ctrl-C", "Q") {
+      "kill" => game.signal(:kill)
+      "power cut" => power_loss()
+      "hangup" => game.signal(:hup)
+      "Ctrl-C" => game.type_text("\x03")
+      else => game.type_text("qy")
+    }
+
+    wait(1s)
+    expect saved_progress() == [
+      "1 Give way 1 0 1 of the last 1",
+      "2 Turning right 0 0 not met yet",
+      "3 Zebra 0 1 0 of the last 1 owed weakest",
+      "4 Roundabout 0 0 not met yet",
+      "5 Cycle lane 0 0 not met yet",
+      "6 Lights 0 0 not met yet",
+    ]
+  })
+}
+
+test "a slow disk never lets a result be shown before it's saved" with scenarios {
+  scenarios.run(main.main, autostart: false, () => {
+    game = start_game()
+    call = watch(game, 1).0
+    set_disk_fault(:slow(200ms))
+    press(game, call, "Well spotted!")
+    power_loss()
+    set_disk_fault(:ok)
+    expect saved_progress()[0] == "1 Give way 1 0 1 of the last 1"
+  })
+}
+
+fn expect_refused(file: Str, why: Str) {
+  before = read_file(file)
+  refused = run_command("--record {file}", has_terminal: true)
+  expect refused.exit_code == 1 and read_file(file) == before
+  said = refused.stdout + refused.stderr
+  expect said.contains(file) and said.contains(why) and not said.contains("\x1b")
+}
+
+test "a file that can't be used is named and left alone, until its game is killed" with scenarios {
+  scenarios.run(main.main, autostart: false, () => {
+    game = start_game()
+    press(game, watch(game, 1).0, "Well spotted!")
+    whole = read_file("ann") else panic("it wasn't saved")
+    write_file("greeting", "hello")
+    write_file("half", whole[..whole.size / 2])
+    expect_refused("greeting", "isn't a whole record")
+    expect_refused("half", "isn't a whole record")
+    expect_refused("nowhere/ann", "no such file or folder")
+    expect_refused("ann", "in use by another game")
+    game.signal(:kill)
+    wait(1s)
+    expect saved_progress()[0] == "1 Give way 1 0 1 of the last 1"
+  })
+}
+
+test "of three games that start on one new record, one gets it" with scenarios {
+  scenarios.run(main.main, autostart: false, () => {
+    games = simulate(only: [], () => {
+      started = List.filled_by(3, _ => start_command("--record ann", has_terminal: true))
+      wait(1m)
+      started
+    })
+
+    expect games.count(game => game.exit_code() is none) == 1
+    expect games.count(game => game.exit_code() == 1) == 2
+  })
+}
+
+test "Not saved stays on the screen until a save catches up" with scenarios {
+  scenarios.run(main.main, autostart: false, () => {
+    game = start_game()
+    set_disk_fault(:error)
+    press(game, watch(game, 1).0, "Not saved")
+    set_disk_fault(:ok)
+    call = watch(game, 2).0
+    expect screen_of(game).contains("Not saved")
+    press(game, call, "Well spotted!")
+    expect not screen_of(game).contains("Not saved")
+    power_loss()
+    rows = saved_progress()
+    expect (rows[0], rows[2]) == ("1 Give way 1 0 1 of the last 1", "3 Zebra 1 0 1 of the last 1")
+  })
+}
+
+test "quitting tries a failed save again, and says so if it fails" with scenarios {
+  scenarios.run(main.main, autostart: false, () => {
+    game = start_game()
+    set_disk_fault(:error)
+    press(game, watch(game, 1).0, "Not saved")
+    (is_mended, (keys, usual_code)) = (each(true, false), each(("qy", 0), ("\x03", 130)))
+    if is_mended { set_disk_fault(:ok) }
+    game.type_text(keys)
+    expect game.wait_for_exit(1s) == if is_mended { usual_code } else { 1 }
+    said = game.terminal_output() + game.stderr()
+    expect said.contains("couldn't save the record") == not is_mended
+    if is_mended {
+      expect saved_progress()[0] == "1 Give way 1 0 1 of the last 1"
+    }
+  })
+}

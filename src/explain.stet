@@ -42,15 +42,22 @@ pub fn moment_of(current: Round, pair: Pair) -> Int {
   referee.moment_of_going(accused, place, current.now) else current.now
 }
 
+// What the two paths do where they meet.
+pub fn cross_or_join(played: Scene, pair: Pair) -> Str {
+  (accused, other) = (played.users[pair.accused], played.users[pair.other])
+  if meeting.joins(accused.route, other.route) { "join" } else { "cross" }
+}
+
 // Each line is a paragraph.
 pub fn reason(current: Round, verdict: Verdict) -> Text {
   (accused, other) = (scene.letter(verdict.pair.accused), scene.letter(verdict.pair.other))
   users = current.scene.users
+  meet = cross_or_join(current.scene, verdict.pair)
   match verdict.finding {
     :violation(rule) => {
       nearness = closeness(users[verdict.pair.accused], users[verdict.pair.other], rule)
       "{accused} should have waited for {other}.\n{situation(rule, accused, other)}\n"
-        + "Their paths cross, and when {accused} went, {other} was {nearness}."
+        + "Their paths {meet}, and when {accused} went, {other} was {nearness}."
     }
 
     // Priority on the ring or at a zebra comes from being there, and here nobody need have been.
@@ -80,7 +87,7 @@ pub fn reason(current: Round, verdict: Verdict) -> Text {
 
       "{cause}\n{defense(current, verdict.pair)}"
     }
-    :no_priority => "Their paths cross, but no rule gave either of them priority at that moment."
+    :no_priority => "Their paths {meet}, but no rule gave either of them priority at that moment."
     :paths_apart => {
       if users[verdict.pair.accused].route.tiles[0] == users[verdict.pair.other].route.tiles[0] {
         "{accused} and {other} came in the same lane, so one was only following the other."

@@ -1,4 +1,4 @@
-import ./grid { Tile }
+import ./grid { Tile, Turn }
 import ./junction { Junction }
 import ./samples { car, far_kerb, is_crossing, passing, route, staged }
 
@@ -25,8 +25,20 @@ fn reason_in(played: Scene, tick: Int, accused: Int, other: Int) -> Text {
 test "a violation is explained by priority, paths and closeness" {
   expect reason_at(110, 0, 1)
     == "A should have waited for B.\nA had a give-way line and B had the main road.\n"
-      + "Their paths cross, and when A went, B was on the dots."
+      + "Their paths join, and when A went, B was on the dots."
   expect reason_at(110, 1, 0) == reason_at(110, 0, 1)
+}
+
+test "paths are only said to join if they go on together" {
+  (turn, verb) = each((Turn.left, "join"), (Turn.ahead, "cross"))
+  users = [car(:crossroads, :north, turn, 100), car(:crossroads, :west, :ahead, 104)]
+  expect reason_in(Scene { junction: :crossroads, users }, 110, 0, 1)
+    .contains("Their paths {verb}, and when A went")
+
+  // At tick 110 every light is red.
+  held = [car(:traffic_lights, :north, turn, 130), car(:traffic_lights, :west, :ahead, 260)]
+  expect reason_in(Scene { junction: :traffic_lights, users: held }, 110, 0, 1)
+    .starts_with("Their paths {verb}, but no rule")
 }
 
 test "a mistaken call is told which condition wasn't met" {

@@ -40,6 +40,12 @@ pub fn between(own: Route, other: Route) -> Meeting? {
   none
 }
 
+// Whether the two go on together from where they meet. If they don't, they only cross.
+pub fn joins(own: Route, other: Route) -> Bool {
+  between(own, other) is some(place)
+    and own.tiles[place.own.meets_at + 1] == other.tiles[place.other.meets_at + 1]
+}
+
 fn approach(route: Route, meets_at: Int) -> Approach {
   line =
     route.lines.last_where(line => line.step <= meets_at) else panic("no line guards a meeting")

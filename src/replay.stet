@@ -6,7 +6,7 @@ import ./grid { Tile }
 import ./junction { Route }
 import ./meeting
 import ./picture { Picture }
-import ./round { Round, Verdict }
+import ./round { Pair, Round, Verdict }
 import ./scenery
 import ./sprites
 
@@ -47,8 +47,13 @@ pub fn draw(current: Round, verdict: Verdict, shown: Shot) -> Picture {
   pair = verdict.pair
   (accused, other) = (current.scene.users[pair.accused], current.scene.users[pair.other])
   var drawn = scenery.draw(current.scene.junction, shown.tick)
-  draw_path(edit drawn, accused.route, shown.traced, single_line, sprites.color_of(pair.accused))
-  draw_path(edit drawn, other.route, shown.traced, double_line, sprites.color_of(pair.other))
+  own_path = path_of(accused.route, shown.traced, single_line)
+  other_path = path_of(other.route, shown.traced, double_line)
+  draw_path(edit drawn, own_path, sprites.color_of(pair.accused))
+  draw_path(edit drawn, other_path, sprites.color_of(pair.other))
+  if meeting.joins(accused.route, other.route) {
+    draw_shared(edit drawn, own_path, other_path, pair)
+  }
 
   if meeting.between(accused.route, other.route) is some(place)
       and shown.traced > max(place.own.meets_at, place.other.meets_at) {
@@ -70,15 +75,38 @@ type LineGlyphs = [Str; 6]
 const single_line: LineGlyphs = ["──", "│", "╭─", "╮", "╰─", "╯"]
 const double_line: LineGlyphs = ["══", "║", "╔═", "╗", "╚═", "╝"]
 
-fn draw_path(edit drawn: Picture, route: Route, traced: Int, glyphs: LineGlyphs, color: Color) {
+// The glyph for each tile that has been traced.
+fn path_of(route: Route, traced: Int, glyphs: LineGlyphs) -> Map<Tile, Text> {
+  var path = Map<Tile, Text>()
   for step, tile in route.tiles.first_items(traced) {
     if not tile.is_on_map() { break }
     ends = [route.tiles[max(step - 1, 0)], route.tiles[step + 1]]
-    glyph = glyphs[glyph_index(tile, ends)]
+    path[tile] = glyphs[glyph_index(tile, ends)]
+  }
 
+  path
+}
+
+fn draw_path(edit drawn: Picture, path: Map<Tile, Text>, color: Color) {
+  for tile, glyph in path {
     // The dots stay in sight, since they're part of the explanation.
     shown = if drawn.has_glyph(tile, '·') { "{glyph.char_list()[0]}·" } else { "{glyph}" }
     drawn.write(picture.cell_of(tile), shown, Style { color, bold: true })
+  }
+}
+
+// Where the two paths are on one tile, each has one of its two cells.
+fn draw_shared(edit drawn: Picture, own: Map<Tile, Text>, other: Map<Tile, Text>, pair: Pair) {
+  for tile, own_glyph in own {
+    other_glyph = other.get(tile) else continue
+    (column, row) = picture.cell_of(tile)
+    for (at, glyph, id) in [
+      (column, own_glyph, pair.accused),
+      (column + 1, other_glyph, pair.other),
+    ] {
+      style = Style { color: sprites.color_of(id), bold: true }
+      drawn.write((at, row), "{glyph.char_list()[0]}", style)
+    }
   }
 }
 

@@ -1,3 +1,5 @@
+import ./junction { Junction }
+import ./onlooker { Glance }
 import ./round { Pair }
 import ./samples { car }
 import ./scene { Scene }
@@ -43,4 +45,35 @@ test "the paths are drawn bit by bit, and the place where they cross is marked" 
 test "paths that don't cross have no mark, and only the two are shown" {
   shown = picture_at(2, 14)
   expect shown.contains("╔═") and not shown.contains("><") and not shown.contains("B←")
+}
+
+// The map of a replay with both paths drawn, before either road user has appeared.
+fn paths_at(place: Junction, own: Route, other: Route) -> Glance {
+  users = [samples.passing(:car, own, 1000), samples.passing(:car, other, 1000)]
+  var current = Round.new(Scene { junction: place, users })
+  verdict = current.call(Pair { accused: 0, other: 1 })
+  Glance("\n" + draw(current, verdict, Shot { tick: 0, traced: 99, is_deciding: false }).text())
+}
+
+test "beyond where any two paths meet, both are drawn on each tile that they share" {
+  place = each(Junction.all)
+  for own in place.routes() {
+    for other in place.routes().filter(route => route.tiles[0] != own.tiles[0]) {
+      // These cross twice, and no scene has them.
+      is_opposite = own.heading == other.heading.opposite()
+      if is_opposite and own.turn is :right and other.turn is :right and place != :roundabout {
+        continue
+      }
+
+      seen = paths_at(place, own, other)
+      shared = own.tiles.filter(tile => tile.is_on_map() and other.tiles.has(tile))
+      for tile in shared.last_items(max(shared.size - 1, 0)) {
+        expect seen.at(tile)?.char_list() is some([left, right])
+          and "─│╭╮╰╯".char_list().has(left)
+          and "═║╔╗╚╝".char_list().has(right)
+      }
+
+      expect meeting.joins(own, other) == (shared.size > 1)
+    }
+  }
 }

@@ -173,7 +173,7 @@ fn replay_caption(current: Round, verdict: Verdict, frame: Int) -> List<Run> {
     runs.append([
       plain(" "),
       Run { text: replay.crossing_mark, style: replay.crossing_style },
-      plain(" paths cross  "),
+      plain(" paths {explain.cross_or_join(current.scene, verdict.pair)}  "),
     ])
   }
 

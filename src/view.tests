@@ -512,3 +512,18 @@ test "every screen can say Not saved, without hiding anything" {
     expect warned.contains(" Not saved") and warned.starts_with(usual.trim_end())
   }
 }
+
+test "a replay's caption and its verdict agree on whether the paths cross or join" {
+  var verbs = Set<Text>()
+  for seed in 0..20 {
+    var player = Player(seed)
+    violation = player.watch_violation()
+    lines = player.press(" " + keys_for(violation.offender, violation.victim)).lines()
+    verb = if lines[22].contains(">< paths join") { "join" } else { "cross" }
+    expect lines[22].contains(">< paths {verb}")
+      and lines.any(line => line.contains("paths {verb},"))
+    verbs.add(verb)
+  }
+
+  expect verbs.size == 2
+}

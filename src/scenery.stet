@@ -128,7 +128,12 @@ fn draw_line(edit drawn: Picture, route: Route, line: Line, tick: Int) {
   tile = route.tiles[line.step]
   is_upright = route.heading.dx != 0
   match line.control {
-    :open | :zebra_kerb => {}
+    :zebra_kerb => {}
+
+    // Main-road traffic waits here to turn. Nobody turns from a cycle lane.
+    :open => if route.way is :road {
+      drawn.mark(tile, if route.heading is :east { "¦ " } else { " ¦" }, paint)
+    }
     :zebra_road => drawn.mark(tile, "┆ ", paint)
     :give_way | :ring_entry => {
       drawn.mark(tile, if is_upright { "┇┇" } else { "==" }, paint)

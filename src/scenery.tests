@@ -1,3 +1,5 @@
+import ./onlooker { Glance }
+
 test "every route stays on the road, or on its footpath" {
   place = each(Junction.all)
   for route in place.routes() {
@@ -35,6 +37,18 @@ test "the dots are just where the referee starts to count someone as close" {
         is_dotted = lines[row].get(column) == '·'
         expect is_dotted == (step >= met.own.close_from(own.way is :footpath))
       }
+    }
+  }
+}
+
+test "the main road has a line where it waits to turn, which isn't like a give-way line" {
+  place = each(Junction.all)
+  drawn = draw(place, 0)
+  seen = Glance("\n" + drawn.text())
+  expect drawn.text().count("¦") == if place.rules().has(:give_way) { 2 } else { 0 }
+  for route in place.routes().filter(route => route.turn != :ahead) {
+    for line in route.lines {
+      expect seen.shows([route.tiles[line.step]], "¦") == (line.control is :open)
     }
   }
 }

@@ -4,9 +4,10 @@ import extra/tui { Color, Style }
 import ./explain
 import ./grid { Tile }
 import ./junction { Route }
-import ./meeting
+import ./meeting { Approach }
 import ./picture { Picture }
 import ./round { Pair, Round, Verdict }
+import ./scene { User }
 import ./scenery
 import ./sprites
 
@@ -47,6 +48,12 @@ pub fn draw(current: Round, verdict: Verdict, shown: Shot) -> Picture {
   pair = verdict.pair
   (accused, other) = (current.scene.users[pair.accused], current.scene.users[pair.other])
   var drawn = scenery.draw(current.scene.junction, shown.tick)
+  met = meeting.between(accused.route, other.route)
+  if met is some(place) {
+    dot_quarter_turn(edit drawn, accused, place.own)
+    dot_quarter_turn(edit drawn, other, place.other)
+  }
+
   own_path = path_of(accused.route, shown.traced, single_line)
   other_path = path_of(other.route, shown.traced, double_line)
   draw_path(edit drawn, own_path, sprites.color_of(pair.accused))
@@ -55,8 +62,7 @@ pub fn draw(current: Round, verdict: Verdict, shown: Shot) -> Picture {
     draw_shared(edit drawn, own_path, other_path, pair)
   }
 
-  if meeting.between(accused.route, other.route) is some(place)
-      and shown.traced > max(place.own.meets_at, place.other.meets_at) {
+  if met is some(place) and shown.traced > max(place.own.meets_at, place.other.meets_at) {
     drawn.write(picture.cell_of(place.tile), crossing_mark, crossing_style)
   }
 
@@ -74,6 +80,12 @@ type LineGlyphs = [Str; 6]
 
 const single_line: LineGlyphs = ["──", "│", "╭─", "╮", "╰─", "╯"]
 const double_line: LineGlyphs = ["══", "║", "╔═", "╗", "╚═", "╝"]
+
+fn dot_quarter_turn(edit drawn: Picture, user: User, approach: Approach) {
+  if approach.is_on_ring() {
+    scenery.draw_dots(edit drawn, user.route, user.close_from(approach), approach.meets_at)
+  }
+}
 
 // The glyph for each tile that has been traced.
 fn path_of(route: Route, traced: Int, glyphs: LineGlyphs) -> Map<Tile, Text> {

@@ -1,3 +1,4 @@
+import ./grid { Turn }
 import ./junction { Junction }
 import ./onlooker { Glance }
 import ./round { Pair }
@@ -74,6 +75,30 @@ test "beyond where any two paths meet, both are drawn on each tile that they sha
       }
 
       expect meeting.joins(own, other) == (shared.size > 1)
+    }
+  }
+}
+
+test "a roundabout's replay dots the quarter turn before the entry where the paths meet" {
+  entering = samples.route(:roundabout, :north, each(Turn.all))
+  circling = samples.route(:roundabout, :west, each(Turn.ahead, Turn.right))
+  seen = if each(true, false) {
+    paths_at(:roundabout, entering, circling)
+  } else {
+    paths_at(:roundabout, circling, entering)
+  }
+
+  dotted = (entering.tiles + circling.tiles).filter(tile => seen.shows([tile], "·"))
+  expect dotted.map(tile => (tile.x, tile.y)) == [(3, 1), (3, 2), (3, 3), (2, 3), (1, 3), (0, 3)]
+}
+
+test "any two who meet on a roundabout have six tiles dotted, and others have none" {
+  routes = Junction.roundabout.routes()
+  for own in routes {
+    for other in routes {
+      seen = paths_at(:roundabout, own, other)
+      dotted = Set.of(own.tiles + other.tiles).count(tile => seen.shows([tile], "·"))
+      expect dotted == if meeting.between(own, other) is none { 0 } else { 6 }
     }
   }
 }

@@ -27,11 +27,13 @@ pub fn draw(place: Junction, tick: Int) -> Picture {
   }
 
   for corner in house_corners { draw_house(edit drawn, place, corner) }
+  if place is :roundabout { draw_ring_arrows(edit drawn) }
 
   // Each lane has a route that goes ahead or left, and routes that share a lane share its markings.
   for route in place.routes().filter(route => route.turn != :right) {
     for line in route.lines {
-      draw_dots(edit drawn, route, line)
+      dotted = meeting.dotted_tiles(line, route.way is :footpath)
+      draw_dots(edit drawn, route, line.step - dotted, line.step)
       draw_line(edit drawn, route, line, tick)
     }
   }
@@ -88,10 +90,6 @@ fn road_surface(place: Junction, tile: Tile) -> (Str, Color, Color) {
   }
 
   if place is :cycle_lanes and along == 2 { return ("┄┄", :numbered(37), cycle_paint) }
-  if place is :roundabout and across + along == junction.ring_radius and across * along == 0 {
-    outward = Heading.all.first_where(side => (side.dx, side.dy) == (tile.x.sign(), tile.y.sign()))
-    return (ring_arrow(outward else panic("the middle isn't on the ring")), worn_paint, asphalt)
-  }
 
   // The main road's center line runs right through, to show that it's the main road.
   open_reach = match place {
@@ -105,17 +103,27 @@ fn road_surface(place: Junction, tile: Tile) -> (Str, Color, Color) {
   ("  ", paint, asphalt)
 }
 
-table ring_arrow(side: Heading) -> Str {
-  :north => "» "
-  :east  => "v "
-  :south => "« "
-  :west  => "^ "
+fn draw_ring_arrows(edit drawn: Picture) {
+  for side in Heading.all {
+    tile = Tile { x: side.dx * junction.ring_radius, y: side.dy * junction.ring_radius }
+    drawn.write(picture.cell_of(tile), ring_arrow(side), Style {
+      color: :numbered(231),
+      bold: true,
+    })
+  }
 }
 
-fn draw_dots(edit drawn: Picture, route: Route, line: Line) {
-  dotted = meeting.dotted_tiles(line, route.way is :footpath)
+table ring_arrow(side: Heading) -> Str {
+  :north => "»»"
+  :east  => "vv"
+  :south => "««"
+  :west  => "^^"
+}
+
+// Dots the route's steps from `first`, up to but not including `end`.
+pub fn draw_dots(edit drawn: Picture, route: Route, first: Int, end: Int) {
   background = if route.way is :cycle_lane { cycle_paint } else { close_asphalt }
-  for tile in route.tiles[line.step - dotted..line.step] {
+  for tile in route.tiles[first..end] {
     drawn.write(picture.cell_of(tile), "··", Style {
       color: :numbered(229),
       background,

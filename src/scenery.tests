@@ -1,3 +1,4 @@
+import extra/tui
 import ./onlooker { Glance }
 
 test "every route stays on the road, or on its footpath" {
@@ -51,4 +52,16 @@ test "the main road has a line where it waits to turn, which isn't like a give-w
       expect seen.shows([route.tiles[line.step]], "¦") == (line.control is :open)
     }
   }
+}
+
+test "the roundabout's arrows go clockwise, and are the brightest white" {
+  var frame = tui.Frame.new((picture.columns, picture.rows))
+  draw(:roundabout, 0).copy_to(edit frame, 0, 0)
+  (x, y, arrow) = each((0, -3, "»»"), (3, 0, "vv"), (0, 3, "««"), (-3, 0, "^^"))
+  expect Glance("\n" + frame.text()).at(Tile { x, y }) == arrow
+  expect frame.runs().any(
+    row => row.any(
+      run => run.text == arrow and run.style.color == :numbered(231) and run.style.bold
+    )
+  )
 }

@@ -54,9 +54,24 @@ pub type App {
     if @stage is :progress(:finished) { not @lesson.owes(rule) }
   }
 
-  // Every miss is recorded.
+  // Every miss is owed a second chance, both in this lesson and in the record.
   claim every violation in referee.violations(@round.scene) {
-    if @round.has_shown(violation) { @lesson.owes(violation.rule) }
+    if @round.has_shown(violation) {
+      @lesson.owes(violation.rule) and @record.owes(violation.rule)
+    }
+  }
+
+  // Nothing takes a kind off what's owed but the end of a second chance for it, in which it wasn't
+  // missed.
+  claim every pub method {
+    every rule: Rule {
+      if (old self).record.owes(rule) and not @record.owes(rule) {
+        @stage is :scene_over
+          and @lesson.slot.revises == rule
+          and referee.violations(@round.scene)
+            .all(violation => violation.rule != rule or not @round.has_shown(violation))
+      }
+    }
   }
 
   // The question interrupts a lesson, and nothing changes until the player goes back to it.
@@ -75,7 +90,15 @@ spec fn App.brings_back(self, rule: Rule) -> Bool {
 
 spec fn App.credits(self) -> Int { Rule.all.sum(rule => @lesson.caught(rule)) }
 
+spec fn App.recorded_credits(self) -> Int { Rule.all.sum(rule => @record.tally(rule).caught) }
+
 pub fn App.new(seed: Int, take record: Record = Record.new()) -> App {
+  // Whatever the record is owed comes back in the next lesson.
+  claim identical(result.record, old record)
+  claim every rule: Rule {
+    if (old record).owes(rule) { result.brings_back(rule) }
+  }
+
   var course_rng = random.new(seed), revision_rng = random.stream(seed, 1)
   lesson = Lesson.new(record.owed, edit course_rng, edit revision_rng)
   round = round_for(lesson.slot, edit course_rng, edit revision_rng)
@@ -116,7 +139,7 @@ pub fn App.carry_on(edit self) {
   }
 
   // However often the player carries on, no score is lost, and the report stays.
-  claim @lesson.outcomes == old @lesson.outcomes
+  claim @lesson.outcomes == old @lesson.outcomes and identical(@record, old @record)
   claim if old @stage is :finished { @stage is :finished }
 
   match @stage {
@@ -138,6 +161,9 @@ pub fn App.show_progress(edit self) {
 }
 
 pub fn App.practise(edit self, rule: Rule) {
+  // A practice can't cut a lesson short, or another practice.
+  claim if (old @stage).is_in_lesson() { identical(self, old self) }
+
   if @stage is not :progress(_) { return }
   @course_rng = random.new(@practice_rng.next())
   @revision_rng = random.new(@practice_rng.next())
@@ -163,7 +189,9 @@ pub fn App.name(edit self, id: Int) {
     users = @round.scene.users
     is_real = referee.takes_right_of_way(users[accused], users[id], @round.now)
     is_open = not (old self).round.is_settled(Pair { accused, other: id })
-    @credits() == (old self).credits() + if is_real and is_open { 1 } else { 0 }
+    earned = if is_real and is_open { 1 } else { 0 }
+    @credits() == (old self).credits() + earned
+      and @recorded_credits() == (old self).recorded_credits() + earned
   }
 
   // No call cancels a second chance.

@@ -22,6 +22,8 @@ pub type Lesson {
   course: List<Plan>,
   debts: List<Debt> = [],
 }
+  // A second chance has the mistake that it's for.
+  claim if @slot.revises is some(rule) { @slot.plan.mistakes.has(rule) }
 
 // Each of these brings in a new rule or a new kind of junction.
 const introductions: List<(Junction, Rule)> = [
@@ -36,6 +38,15 @@ const introductions: List<(Junction, Rule)> = [
 
 // It opens with a second chance for each kind that's `owed`.
 pub fn Lesson.new(owed: [Owed], edit rng: Rng, edit revision_rng: Rng) -> Lesson {
+  // No second chance is dropped between one lesson and the next, and none is made up.
+  claim every each in owed {
+    result.owes(each.rule) or result.slot.plan.mistakes.has(each.rule)
+  }
+
+  claim every rule: Rule {
+    if result.owes(rule) { owed.any(each => each.rule == rule) }
+  }
+
   var course = introductions.map(((place, rule)) => Plan { junction: place, mistakes: [rule] })
 
   // The player can't count on exactly one mistake in each scene.

@@ -29,6 +29,22 @@ pub fn Record.tally(self, rule: Rule) -> Tally { @tallies.get(rule) else Tally {
 pub fn Record.owes(self, rule: Rule) -> Bool { @owed.any(owed => owed.rule == rule) }
 
 pub fn Record.add(edit self, outcome: Outcome, place: Junction) {
+  // A result is counted once, under its own rule, and nothing else is.
+  claim every rule: Rule {
+    (before, after) = ((old self).tally(rule), @tally(rule))
+    if outcome == :caught(rule) {
+      after.caught == before.caught + 1 and after.missed == before.missed
+    } else if outcome == :missed(rule) or outcome == :swapped(rule) {
+      after.caught == before.caught and after.missed == before.missed + 1
+    } else {
+      after == before
+    }
+  }
+
+  claim every rule: Rule {
+    @owes(rule) == ((old self).owes(rule) or outcome == :missed(rule) or outcome == :swapped(rule))
+  }
+
   match outcome {
     :caught(rule) => @tallies.get_or_insert(rule, Tally {}).add(:caught)
     :missed(rule) | :swapped(rule) => {
@@ -43,9 +59,24 @@ pub fn Record.add(edit self, outcome: Outcome, place: Junction) {
   }
 }
 
-pub fn Record.settle(edit self, rule: Rule) { @owed.retain(owed => owed.rule != rule) }
+pub fn Record.settle(edit self, rule: Rule) {
+  claim every each: Rule { @owes(each) == ((old self).owes(each) and each != rule) }
+  claim every each: Rule { @tally(each) == (old self).tally(each) }
+
+  @owed.retain(owed => owed.rule != rule)
+}
 
 pub fn Record.weakest(self) -> Rule {
+  // No rule has more recent misses. Ties go to the fewest catches, and then to the first listed.
+  claim every rule: Rule {
+    (own, other) = (@tally(result).recent, @tally(rule).recent)
+    more_misses = own.count(each => each is :missed) - other.count(each => each is :missed)
+    more_catches = own.count(each => each is :caught) - other.count(each => each is :caught)
+    more_misses > 0
+      or (more_misses == 0 and more_catches < 0)
+      or (more_misses == 0 and more_catches == 0 and Int(result) <= Int(rule))
+  }
+
   Rule.all.min_by(rule => {
     tally = @tally(rule)
     (-tally.lately(:missed), tally.lately(:caught))

@@ -1,6 +1,7 @@
 // Types into the built program, PROGRAM, on a terminal of its own, and checks what it draws.
 //
 // It watches the first scene, which always has a mistake, until that is missed, and then quits.
+// Meanwhile a second game is refused its record, and afterwards a third finds the miss there.
 import exec
 import net
 import settings
@@ -15,17 +16,30 @@ fn wait_for(terminal: net.Conn, edit screen: tui.Pane, text: Str) {
   }
 }
 
-fn main() {
-  program = settings.program("PROGRAM") else panic("PROGRAM isn't set")
+fn start_game() -> exec.Child {
+  program = settings.text("PROGRAM") else panic("PROGRAM isn't set")
   options = exec.Start {
     input: :terminal,
     output: :terminal,
+    error: :terminal,
     rows: 24,
     columns: 80,
     input_permit: exec.any_input(),
   }
 
-  :started(child) = exec.start(program, options) else panic("it didn't start")
+  :started(child) = exec.start("{program} --record ann", options) else panic("it didn't start")
+  child
+}
+
+fn expect_at_start(text: Str) {
+  child = start_game()
+  terminal = Exec.stream(child, :input) else panic("it has no terminal")
+  var screen = tui.Pane.new(80, 24, 0)
+  wait_for(terminal, edit screen, text)
+}
+
+fn main() {
+  child = start_game()
   terminal = Exec.stream(child, :input) else panic("it has no terminal")
   var screen = tui.Pane.new(80, 24, 0)
   wait_for(terminal, edit screen, "WHO SHOULD HAVE WAITED")
@@ -38,6 +52,7 @@ fn main() {
     wait_for(terminal, edit screen, text)
   }
 
+  expect_at_start("in use by another game")
   terminal.add("q".bytes)
   wait_for(terminal, edit screen, "Quit the lesson?")
   terminal.add("y".bytes)
@@ -45,4 +60,5 @@ fn main() {
   // Read to the end, since it can't end while the terminal's buffer is full.
   while tasks.limit_waits(10s, () => terminal.next()) is not none {}
   if not exec.wait_for_end(child) is :exited(0) { panic("it didn't end cleanly") }
+  expect_at_start("Owed: Give way")
 }

@@ -57,7 +57,7 @@ Rules 1 to 8 hold in a practice as they do in a lesson.
 - A lesson opens with a second chance for each owed kind, longest owed first. Each avoids the
   junction of that kind's latest miss, even one in an earlier of those scenes. One that's missed
   comes back after the first of the ten.
-- A miss counts when it's shown, so quitting before then isn't one. Wrong calls aren't in the record.
+- A miss counts when it's shown, so quitting before then isn't one. Wrong calls aren't recorded.
 - The weakest rule has the most misses in its last ten results. Ties go to the fewest catches in
   them, and then to the first listed.
 - A practice has five scenes where its rule applies, with no junction twice running among them if
@@ -69,7 +69,10 @@ Rules 1 to 8 hold in a practice as they do in a lesson.
   question that's out of sight.
 - When asked whether to quit, every key but Y and Ctrl-C only goes back, even Q and Ctrl-Z.
 - A record's file that can't be read or created, isn't a whole record, or is in use by another game
-  is left untouched, and the game exits with 1. An empty file isn't a whole record.
+  is left untouched, and the game exits with 1. An empty file isn't a whole record, and nor is one
+  that was edited by hand. A record that the player may read but not write is refused too.
+- If the file is removed during a game, the next save makes it again. If another record has taken
+  its place, that's left alone, and the save fails.
 - A save that fails is tried again at the next change to the record, and when the game ends, even by
   Ctrl-C or a signal.
 - Two paths join if they go on together from where they meet, even if they part later, as on a

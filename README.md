@@ -3,13 +3,15 @@
 A driving theory game for the terminal. Cars, cyclists and pedestrians pass through junctions by
 themselves, keeping left. When one takes another's right of way, freeze the scene and say who should
 have waited, and for whom. A slow replay draws their paths and explains the rule. A lesson has ten
-scenes at seven junctions, and a further scene for each kind of mistake that you miss.
+scenes at seven junctions, and a further scene for each kind of mistake that you miss. The game
+keeps a record of how you do at each rule, and you can practise one rule for five scenes.
 
 ## Running it
 
     stet build
     tmp/main
-    tmp/main --seed 7    # the same ten scenes each time, whatever you miss
+    tmp/main --record ann    # keeps one learner's record in the file ann
+    tmp/main --seed 7        # the same ten scenes each time, whatever you miss or are owed
 
 It needs a UTF-8 terminal of at least 80 by 24. Color helps, but isn't needed.
 
@@ -21,19 +23,32 @@ It needs a UTF-8 terminal of at least 80 by 24. Color helps, but isn't needed.
 | Backspace | Takes back the first name |
 | Esc or Space | Unfreezes without making a call |
 | N | Starts another lesson, at the report |
-| Q | Quits, and prints how you did. During a lesson it asks first, and only Y confirms |
+| P | Opens the progress page, from the welcome page or a report. Esc goes back |
+| 1 to 6 | Practises that rule, at the progress page. Enter practises the weakest |
+| Q | Quits, and prints how you did. During a scene it asks first, and only Y confirms |
 | Ctrl-C | Quits at once |
 
 It's a violation if, at the moment somebody goes over their line, their path crosses or joins that
 of someone who has priority and is close. Close means on the dotted stretch or beyond it, and not
 yet past, whether they're moving or not. On a roundabout, it means within a quarter turn. A vehicle
 is past once it has left the place where the paths meet. Someone on foot at a zebra or a pelican is
-past only once they've reached the far kerb, whichever lane the vehicle is in.
+past only once they've reached the far kerb, whichever lane the vehicle is in. On a main road, the
+line where traffic waits to turn is drawn as `¦`.
+
+## The record
+
+It has each rule's catches and misses, its last ten results, and the kinds of mistake that are owed
+a second chance. A lesson opens with those. Without `--record` it lasts for one run.
+
+With `--record`, each change is saved before it's shown. A missing file begins a new record. If the
+file is damaged, can't be opened or is in use by another game, the game says why and exits with 1.
+If a later save fails, the screen says "Not saved" until one succeeds. Quitting tries again, and
+exits with 1 if that fails. The file has two copies of the record, with checksums, so don't edit it.
 
 ## What's proved
 
-The proofs cover calls that return. They don't rule out a panic, and they stop short of the keys and
-the screen.
+The proofs cover calls that return. They don't rule out a panic, and they stop short of the keys,
+the screen and the file. They hold in a practice as they do in a lesson.
 
 - **Priority.** Each of the six rules makes someone wait exactly when it should, given the signs and
   lights that the two face and the ways they're going. Amber counts as red. Nobody has to wait for
@@ -56,6 +71,13 @@ the screen.
   once for each rule that it broke. That a scene does end is only tested.
 - **Second chances.** If a move isn't caught, the lesson can't end until a later scene has a
   violation of the same kind. When and where it comes back is only tested.
+- **What's owed.** A kind that's shown as missed is owed in the record. The only thing that takes it
+  off is reaching the end of a second chance for it, in which it wasn't missed. A new lesson has a
+  scene planned for each kind that's owed. That they come first and in order, and that a second
+  chance does settle its kind, is only tested.
+- **The record's counts.** A call adds a catch to the record just when it adds one to the score.
+  Adding a result changes one count of its own rule, by one. That each miss is added just once, and
+  that the last ten are kept, is only tested. Given those ten, the weakest rule is the right one.
 - **Stray keys.** Asking whether to quit, and going back, leaves the game exactly as it was, however
   long that takes. Carrying on never loses a score or leaves the report. Which key does what is only
   tested.
@@ -79,9 +101,9 @@ It's only tested that the check means the first three, and that a fair scene is 
 
 ## What's only tested
 
-- In whole lessons, the letters, arrows, signs, lights, markings and dots that decide each violation
-  are read off the screen, without color, for the 1.5 seconds before it. No road user is drawn over
-  a sign, from any place on any route.
+- In whole lessons and practices, the letters, arrows, signs, lights, markings and dots that decide
+  each violation are read off the screen, without color, for the 1.5 seconds before it. No road user
+  is drawn over a sign, from any place on any route.
 - The referee agrees with a second one that's written separately, on staged scenes and random
   traffic.
 - Careful road users break no rule, even among careless ones, and nobody drives through anybody.
@@ -93,4 +115,8 @@ It's only tested that the check means the first three, and that a fair scene is 
   or at the far kerb, is so in its replay. The rest of the wording and the replay are tested by
   example.
 - `--seed` repeats the traffic, and whole lessons are played by the keys.
+- The record's file has each result that was shown, once, and still opens after a kill, a hangup, a
+  power cut at any point in a save, or a save that fails. Only one game at a time gets it.
+- A practice has its five scenes, and the progress page shows what's in the record.
+- Both paths are drawn wherever they've joined, and a roundabout's replay dots its quarter turn.
 - While the terminal is big enough, no one key but Ctrl-C ends a lesson.

@@ -69,10 +69,10 @@ Rules 1 to 8 hold in a practice as they do in a lesson.
   question that's out of sight.
 - When asked whether to quit, every key but Y and Ctrl-C only goes back, even Q and Ctrl-Z.
 - A record's file that can't be read or created, isn't a whole record, or is in use by another game
-  is left untouched, and the game exits with 1. An empty file isn't a whole record, and nor is one
-  that was edited by hand. A record that the player may read but not write is refused too.
-- If the file is removed during a game, the next save makes it again. If another record has taken
-  its place, that's left alone, and the save fails.
+  is left untouched, and the game exits with 1. So is one that's empty or read-only. A file of the
+  right size still opens if just one of its two copies is damaged.
+- If the file is removed during a game, the next save makes it again. If another record's file has
+  been moved to its name, that's left alone, and the save fails.
 - A save that fails is tried again at the next change to the record, and when the game ends, even by
   Ctrl-C or a signal.
 - Two paths join if they go on together from where they meet, even if they part later, as on a

@@ -41,9 +41,10 @@ It has each rule's catches and misses, its last ten results, and the kinds of mi
 a second chance. A lesson opens with those. Without `--record` it lasts for one run.
 
 With `--record`, each change is saved before it's shown. A missing file begins a new record. If the
-file is damaged, can't be opened or is in use by another game, the game says why and exits with 1.
-If a later save fails, the screen says "Not saved" until one succeeds. Quitting tries again, and
-exits with 1 if that fails. The file has two copies of the record, with checksums, so don't edit it.
+file can't be opened, isn't a whole record or is in use by another game, the game says why and exits
+with 1. If a later save fails, the screen says "Not saved" until one succeeds. Quitting tries again,
+and exits with 1 if that fails. The file has two copies of the record, each with a checksum, so it
+can't be edited by hand.
 
 ## What's proved
 

@@ -1,14 +1,17 @@
 # Notes
 
 ## Open questions
-None.
+- In a scene that's watched again, should a violation that was already caught or shown be scored
+  afresh? The ticket has me "freeze and call as on the first viewing", but rules 2, 5 and 9 give
+  credit once and keep every result. So for now a scene's results last through all its viewings.
 
 ## Rules that must always hold
-Rules 1 to 8 hold in a practice as they do in a lesson.
+Rules 1 to 8, 11 and 12 hold in a practice as they do in a lesson.
 
 1. Nobody is blamed unless their path crossed that of someone who had priority and was close enough
    to be affected.
-2. If I name a real violation I get the credit, once, whether or not the scene planned it.
+2. If I name a real violation I get the credit, once, whether or not the scene planned it, and
+   however often I watch it.
 3. Two road users are never each told to wait for the other. Priority may change hands with the
    lights, but at any one freeze, the two verdicts on a pair agree.
 4. Everything that I need to judge a violation was on the screen before it happened.
@@ -22,6 +25,8 @@ Rules 1 to 8 hold in a practice as they do in a lesson.
 9. With a record that can be saved, however the game stops, every result that I was shown is in it
    exactly once, and the file still opens.
 10. Quitting never cancels a second chance that's in my record.
+11. A scene that I watch again is the same, moment for moment.
+12. Pressing R doesn't change which scenes follow, or their traffic.
 
 ## Other rules that a player would notice
 - The rules are British: a simplified part of the Highway Code, with traffic keeping left.
@@ -46,13 +51,19 @@ Rules 1 to 8 hold in a practice as they do in a lesson.
   wrong way round.
 - Naming the right two the wrong way round counts as a miss, since the replay gives the answer.
 - Any other wrong call is counted and explained, and a real violation can still be caught after it.
-- Anyone who has appeared in the scene can be named, even after they've left.
+- Anyone who has appeared in this viewing of the scene can be named, even after they've left.
+- Pressing R is neither a miss nor a wrong call, and takes back no result. A violation that's still
+  open has its six seconds again. One that was caught or shown in an earlier viewing isn't shown as
+  missed, and naming its pair gives "Already counted". A wrong call counts each time that it's made.
+- A call is judged by the moment on the screen, so naming a violation before it has happened in this
+  viewing is a wrong call.
 - A missed kind comes back after at least one other scene, while the ten or the five last, and at
   another junction than that miss's if its rule applies at one. If it's missed again it comes back
   again, with no limit. Missing it again before it has come back adds no scene, and doesn't put that
   one off.
 - A kind is owed until a second chance for it reaches "End of the scene" without that kind being
-  missed in it. Catching it in any other scene settles nothing. Missing it again keeps its place
+  missed in it, in any viewing so far. Watching it again after that only makes the kind owed if it's
+  then missed. Catching it in any other scene settles nothing. Missing it again keeps its place
   among what's owed.
 - A lesson opens with a second chance for each owed kind, longest owed first. Each avoids the
   junction of that kind's latest miss, even one in an earlier of those scenes. One that's missed

@@ -39,7 +39,7 @@ pub fn welcome(record: Record, keeping: Keeping) -> List<List<Run>> {
     [plain("It's only a violation if all three of these are true:")],
     [
       strong("   Paths     ", :cyan),
-      plain("They cross or merge. Arrows show where each will leave."),
+      plain("They cross or join. Arrows show where each will leave."),
     ],
     [strong("   Priority  ", :cyan), plain("A rule beside the map gives it to the other one.")],
     [

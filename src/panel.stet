@@ -37,7 +37,7 @@ pub fn rules_at(place: Junction) -> List<List<Run>> {
 
   paragraphs.push([
     plain("It's a violation if their "),
-    strong("paths cross"),
+    strong("paths cross or join"),
     plain(" and the other is "),
     strong("close"),
     plain(": {nearness}, and not yet past."),

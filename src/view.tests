@@ -1,4 +1,5 @@
 // A Session runs the view with no terminal.
+import ./junction { Junction }
 import ./meeting
 import ./onlooker { Glance }
 import ./record { Record }
@@ -526,4 +527,26 @@ test "a replay's caption and its verdict agree on whether the paths cross or joi
   }
 
   expect verbs.size == 2
+}
+
+test "the welcome page says cross or join" {
+  expect screen(App.new(1))
+    .text()
+    .contains("They cross or join. Arrows show where each will leave.")
+}
+
+test "the rules beside each junction say cross or join, with the whole legend under them" {
+  var player = Player(), places = Set<Junction>()
+  for _ in 0..10 {
+    places.add(player.game.round.scene.junction)
+    beside_map = player.look().lines()[1..=picture.rows].join("\n")
+    (_, some(below)) = beside_map.cut_text("paths cross or join") else panic("it doesn't say so")
+    for entry in [" car", " cyclist", " pedestrian", " turning, to leave there"] {
+      expect below.contains(entry)
+    }
+
+    _ = player.play_scene(is_alert: true)
+  }
+
+  expect places.size == 7
 }

@@ -150,6 +150,13 @@ pub fn App.carry_on(edit self) {
   }
 }
 
+pub fn App.watch_again(edit self) {
+  if @stage is :watching | :reviewing(_, _) | :scene_over {
+    @round.rewind()
+    @stage = :briefing
+  }
+}
+
 pub fn App.start_another_lesson(edit self) {
   if @stage is :finished {
     self = App { ..App.new(@lesson_seed, @record), practice_rng: @practice_rng }

@@ -75,8 +75,8 @@ fn App.watch_violation(edit self) -> Violation {
 }
 
 // A new run, at the briefing of its first scene.
-fn resumed(kept: Record) -> App {
-  var app = App.new(7, kept)
+fn resumed(kept: Record, seed: Int = 7) -> App {
+  var app = App.new(seed, kept)
   app.carry_on()
   app
 }
@@ -216,4 +216,93 @@ test "in a practice, another kind of violation that's missed comes back before i
   }
 
   expect revised.has(:give_way) and app.owed() == []
+}
+
+test "watching again doesn't take back a miss in a second chance, or count it twice" {
+  var app = resumed(lights_and_zebra_owed())
+  app.watch_scene(is_alert: false)
+  (kept, scene_count) = (copy app.record, app.lesson.scene_count())
+  app.watch_again()
+  app.watch_scene(is_alert: each(true, false))
+  expect app.record == kept and app.owed() == [:lights, :zebra]
+  expect app.lesson.scene_count() == scene_count and app.lesson.owes(:lights)
+}
+
+test "a second chance that's settled stays so, though it's watched again without a call" {
+  var app = resumed(lights_and_zebra_owed())
+  app.watch_scene(is_alert: true)
+  kept = copy app.record
+  app.watch_again()
+  app.watch_scene(is_alert: false)
+  expect app.record == kept and app.owed() == [:zebra] and app.lesson.scene_count() == 12
+}
+
+// At the briefing of a second chance for Give way, whose one mistake wrongs two road users.
+fn second_chance_with_two_victims() -> App {
+  var kept = Record.new()
+  kept.add(:missed(:give_way), :t_junction)
+  for seed in 0..1000 {
+    app = resumed(kept, seed)
+    if referee.violations(app.round.scene) is [one, other]
+        and (one.offender, one.moment, one.rule) == (other.offender, other.moment, other.rule) {
+      return app
+    }
+  }
+
+  panic("no such scene was found")
+}
+
+test "a kind that's missed after its second chance was settled is owed again" {
+  var app = second_chance_with_two_victims()
+  second = referee.violations(app.round.scene)[1]
+  first = app.watch_violation()
+  app.call(first.offender, first.victim)
+  while app.stage is :watching { app.tick() }
+  expect app.owed() == []
+
+  app.watch_again()
+  _ = app.watch_violation()
+  app.call(second.victim, second.offender)
+  while app.stage is :watching { app.tick() }
+  expect app.stage is :scene_over and app.owed() == [:give_way] and app.lesson.owes(:give_way)
+}
+
+// Starts the scene, lets up to this many ticks go by with no call, and goes back to its briefing.
+fn App.glance(edit self, ticks: Int) {
+  @carry_on()
+  for _ in 0..ticks { @tick() }
+  @watch_again()
+}
+
+test "watching again changes no scene that follows, and no result" (
+  seed: Int,
+  ignored: List<SceneNumber>,
+  ticks: u8,
+) {
+  var once = resumed(lights_and_zebra_owed(), seed)
+  if each(false, true) {
+    once = App.new(seed)
+    once.begin_practice(:give_way)
+  }
+
+  var again = copy once
+  while once.stage is :briefing {
+    is_alert = not ignored.any(number => number == once.lesson.scene_number)
+    once.play_scene(is_alert)
+
+    // No violation's six seconds can be up in the first glance.
+    again.glance(ticks % 60)
+    again.watch_scene(is_alert)
+    again.watch_again()
+    again.glance(ticks)
+    again.play_scene(is_alert: false)
+    is_same = (again.stage, again.round.scene, again.lesson.slot, again.record)
+      == (once.stage, once.round.scene, once.lesson.slot, once.record)
+    expect is_same and again.lesson.scene_count() == once.lesson.scene_count()
+  }
+
+  once.start_another_lesson()
+  again.start_another_lesson()
+  is_same = again.play_lesson([]) == once.play_lesson([])
+  expect is_same
 }

@@ -23,6 +23,7 @@ pub type Round {
   pub readonly scene: Scene,
   pub readonly now: Int,
   violations: List<Violation>,
+  starts_at: Int,
   ends_at: Int,
   caught: List<Pair> = [],
   revealed: List<Pair> = [],
@@ -57,12 +58,14 @@ pub fn Round.new(played: Scene) -> Round {
   // The scene starts before anyone appears.
   claim every user in played.users { result.now < user.arrivals[0] }
 
-  starts_at = played.users.map(user => user.arrivals[0]).min() else panic("the scene is empty")
+  first = played.users.map(user => user.arrivals[0]).min() else panic("the scene is empty")
+  starts_at = first - 1
   goings = played.users.flat_map(user => user.route.lines.map(line => user.arrivals[line.step]))
   Round {
     scene: played,
-    now: starts_at - 1,
+    now: starts_at,
     violations: referee.violations(played),
+    starts_at,
     ends_at: (goings.max() else panic("nobody has a line")) + time_to_call,
   }
 }
@@ -124,6 +127,9 @@ pub fn Round.advance(edit self) -> Verdict? {
   @now += 1
   none
 }
+
+// Goes back to the empty road. What has been caught or shown stays so, or it would count again.
+pub fn Round.rewind(edit self) { @now = @starts_at }
 
 // The player says who should have waited for whom.
 pub fn Round.call(edit self, pair: Pair) -> Verdict {

@@ -11,11 +11,14 @@ fn round_at(tick: Int) -> Round {
     car(:t_junction, :west, :ahead, 140),
   ]
   var round = Round.new(Scene { junction: :t_junction, users })
-  while round.now < tick {
-    if round.advance() is not none { panic("it was missed too soon") }
-  }
-
+  round.run_to(tick)
   round
+}
+
+fn Round.run_to(edit self, tick: Int) {
+  while @now < tick {
+    if @advance() is not none { panic("it was missed too soon") }
+  }
 }
 
 fn Round.name(edit self, accused: Int, other: Int) -> Outcome {
@@ -105,4 +108,27 @@ test "a scene runs on for six seconds after its last violation, even if that's b
   var round = Round.new(Scene { junction: :t_junction, users })
   while round.now < 100 { _ = round.advance() }
   expect round.name(0, 1) == :caught(:give_way) and round.run_out() == [] and round.now == 160
+}
+
+test "after a rewind, a violation that's still open has to happen again, and has its six seconds" {
+  var round = round_at(159)
+  round.rewind()
+  expect round == Round.new(round.scene)
+  round.run_to(99)
+  expect round.name(0, 1) == :mistaken
+  round.run_to(159)
+  expect round.advance()?.outcome == Outcome.missed(:give_way)
+}
+
+test "a pair that was caught, missed or swapped isn't scored again after a rewind" {
+  var round = round_at(159)
+  match each("caught", "missed", "swapped") {
+    "caught" => expect round.name(0, 1) == :caught(:give_way)
+    "missed" => expect round.run_out() == [:missed(:give_way)]
+    else => expect round.name(1, 0) == :swapped(:give_way)
+  }
+
+  round.rewind()
+  round.run_to(110)
+  expect round.name(0, 1) == :repeated and round.name(1, 0) == :mistaken and round.run_out() == []
 }

@@ -24,6 +24,9 @@ pub fn Stage.is_in_lesson(self) -> Bool {
   self is :briefing | :watching | :naming(_) | :reviewing(_, _) | :scene_over
 }
 
+// The traffic has been started, and is neither frozen nor behind the question.
+pub fn Stage.can_watch_again(self) -> Bool { self is :watching | :reviewing(_, _) | :scene_over }
+
 pub type App {
   pub readonly stage: Stage = :welcome,
   pub readonly lesson: Lesson,
@@ -151,7 +154,7 @@ pub fn App.carry_on(edit self) {
 }
 
 pub fn App.watch_again(edit self) {
-  if @stage is :watching | :reviewing(_, _) | :scene_over {
+  if @stage.can_watch_again() {
     @round.rewind()
     @stage = :briefing
   }

@@ -43,6 +43,7 @@ fn handle_events(edit game: App) {
   if game.stage is :welcome | :finished | :progress(_) and is_letter_pressed('Q') { ui.quit() }
   if game.stage is :welcome | :finished and is_letter_pressed('P') { game.show_progress() }
   if game.stage.is_in_lesson() and is_letter_pressed('Q') { game.ask_to_quit() }
+  if game.stage.can_watch_again() and is_letter_pressed('R') { game.watch_again() }
 
   match copy game.stage {
     :welcome | :briefing | :scene_over => if ui.is_pressed(:enter) { game.carry_on() }
@@ -201,11 +202,11 @@ fn key_help(game: App) -> List<Run> {
   keys: List<(Str, Str)> = match game.stage {
     :welcome => [("Enter", "begin"), ("P", "progress")]
     :briefing => [("Enter", "start the traffic")]
-    :watching => [("Space", "freeze")]
+    :watching => [("Space", "freeze"), ("R", "watch again")]
     :naming(none) => [("Letter", "name them"), ("Esc", "never mind")]
     :naming(some(_)) => [("Letter", "name them"), ("Backspace", "change"), ("Esc", "never mind")]
-    :reviewing(_, _) => [("Enter", "carry on")]
-    :scene_over => [("Enter", "go on")]
+    :reviewing(_, _) => [("Enter", "carry on"), ("R", "watch again")]
+    :scene_over => [("Enter", "go on"), ("R", "watch again")]
     :finished => [("N", "take another lesson"), ("P", "progress")]
     :progress(_) => [("1-6", "practise a rule"), ("Enter", "practise the weakest"), ("Esc", "back")]
     :asking_to_quit(_) => return []  // The question gives its own keys.

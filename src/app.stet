@@ -154,6 +154,25 @@ pub fn App.carry_on(edit self) {
 }
 
 pub fn App.watch_again(edit self) {
+  // It goes back to the briefing, with the same traffic at the tick where it first began.
+  claim if old @stage is :watching | :reviewing(_, _) | :scene_over {
+    @stage is :briefing
+      and @round.scene == old @round.scene
+      and if Round.new(@round.scene) returns fresh { @round.now == fresh.now }
+  } else {
+    identical(self, old self)
+  }
+
+  // The score, the record and all that decides the later scenes are left as they were.
+  claim identical(self, App { ..old self, stage: @stage, round: @round })
+
+  // No credit can be earned twice this way, and none that's still to be earned is lost.
+  claim every pair: Pair { @round.is_settled(pair) == (old self).round.is_settled(pair) }
+  claim every violation in referee.violations(@round.scene) {
+    @round.has_credited(violation) == (old self).round.has_credited(violation)
+      and @round.has_shown(violation) == (old self).round.has_shown(violation)
+  }
+
   if @stage.can_watch_again() {
     @round.rewind()
     @stage = :briefing

@@ -30,6 +30,17 @@ pub type Round {
 }
   claim @violations == referee.violations(@scene)
 
+  // Every viewing starts on the tick before the first road user appears.
+  claim every user in @scene.users { user.arrivals.first() is some(at) and @starts_at < at }
+  claim any user in @scene.users { user.arrivals.first() == @starts_at + 1 }
+
+  // However often it's watched, the scene stays the same, and no pair is opened to be scored again.
+  claim every pub method {
+    @scene == old @scene and every each: Pair {
+      if (old self).is_settled(each) { @is_settled(each) }
+    }
+  }
+
 // The player has earned credit for this move, by naming anyone whom it wronged.
 pub spec fn Round.has_credited(self, violation: Violation) -> Bool {
   any each in @violations {
@@ -129,7 +140,12 @@ pub fn Round.advance(edit self) -> Verdict? {
 }
 
 // Goes back to the empty road. What has been caught or shown stays so, or it would count again.
-pub fn Round.rewind(edit self) { @now = @starts_at }
+pub fn Round.rewind(edit self) {
+  claim if Round.new(@scene) returns fresh { @now == fresh.now }
+  claim identical(self, Round { ..old self, now: @now })
+
+  @now = @starts_at
+}
 
 // The player says who should have waited for whom.
 pub fn Round.call(edit self, pair: Pair) -> Verdict {

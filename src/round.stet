@@ -23,16 +23,11 @@ pub type Round {
   pub readonly scene: Scene,
   pub readonly now: Int,
   violations: List<Violation>,
-  starts_at: Int,
   ends_at: Int,
   caught: List<Pair> = [],
   revealed: List<Pair> = [],
 }
   claim @violations == referee.violations(@scene)
-
-  // Every viewing starts on the tick before the first road user appears.
-  claim every user in @scene.users { user.arrivals.first() is some(at) and @starts_at < at }
-  claim any user in @scene.users { user.arrivals.first() == @starts_at + 1 }
 
   // However often it's watched, the scene stays the same, and no pair is opened to be scored again.
   claim every pub method {
@@ -69,16 +64,19 @@ pub fn Round.new(played: Scene) -> Round {
   // The scene starts before anyone appears.
   claim every user in played.users { result.now < user.arrivals[0] }
 
-  first = played.users.map(user => user.arrivals[0]).min() else panic("the scene is empty")
-  starts_at = first - 1
   goings = played.users.flat_map(user => user.route.lines.map(line => user.arrivals[line.step]))
   Round {
     scene: played,
-    now: starts_at,
+    now: start_of(played),
     violations: referee.violations(played),
-    starts_at,
     ends_at: (goings.max() else panic("nobody has a line")) + time_to_call,
   }
+}
+
+// The tick before the first road user appears.
+fn start_of(played: Scene) -> Int {
+  first = played.users.map(user => user.arrivals[0]).min() else panic("the scene is empty")
+  first - 1
 }
 
 pub fn Round.is_clean(self) -> Bool {
@@ -144,7 +142,7 @@ pub fn Round.rewind(edit self) {
   claim if Round.new(@scene) returns fresh { @now == fresh.now }
   claim identical(self, Round { ..old self, now: @now })
 
-  @now = @starts_at
+  @now = start_of(@scene)
 }
 
 // The player says who should have waited for whom.

@@ -94,6 +94,27 @@ test "what was shown is in the record once, however the game stops" with scenari
   })
 }
 
+test "a result is in the record once, however often its scene is watched" with scenarios {
+  scenarios.run(main.main, autostart: false, () => {
+    game = start_game()
+    (call, swapped) = watch(game, 1)
+    (keys, verdict, row) = each(
+      (call, "Well spotted!", "1 Give way 1 0 1 of the last 1"),
+      (swapped, "The other way round", "1 Give way 0 1 0 of the last 1 owed weakest"),
+    )
+    press(game, keys, verdict)
+    press(game, "r", "Read the rules")
+    game.type_text("\r")
+    wait(violation_in(1).1 + 1s)
+    press(game, call, "Already counted")
+    game.type_text("r\r")
+    wait(40s)
+    press(game, "", "End of the scene")
+    power_loss()
+    expect saved_progress()[0] == row
+  })
+}
+
 test "a slow disk never lets a result be shown before it's saved" with scenarios {
   scenarios.run(main.main, autostart: false, () => {
     game = start_game()

@@ -1,7 +1,8 @@
 // Types into the built program, PROGRAM, on a terminal of its own, and checks what it draws.
 //
-// It watches the first scene, which always has a mistake, until that is missed, and then quits.
-// Meanwhile a second game is refused its record, and afterwards a third finds the miss there.
+// It watches the first scene, which always has a mistake, until that is missed, goes back to its
+// briefing, and then quits. Meanwhile a second game is refused its record, and afterwards a third
+// finds the miss there.
 import exec
 import net
 import settings
@@ -51,6 +52,9 @@ fn main() {
   for text in ["Watch for anyone", "You missed one", "should have waited for", "should wait."] {
     wait_for(terminal, edit screen, text)
   }
+
+  terminal.add("r".bytes)
+  for text in ["Read the rules", "Missed 1"] { wait_for(terminal, edit screen, text) }
 
   expect_at_start("in use by another game")
   terminal.add("q".bytes)

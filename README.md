@@ -22,6 +22,7 @@ It needs a UTF-8 terminal of at least 80 by 24. Color helps, but isn't needed.
 | A letter | Names who should have waited, and then for whom |
 | Backspace | Takes back the first name |
 | Esc or Space | Unfreezes without making a call |
+| R | Goes back to the scene's briefing, to watch it again: in traffic, in a replay or at its end |
 | N | Starts another lesson, at the report |
 | P | Opens the progress page, from the welcome page or a report. Esc goes back |
 | 1 to 6 | Practises that rule, at the progress page. Enter practises the weakest |
@@ -34,6 +35,10 @@ yet past, whether they're moving or not. On a roundabout, it means within a quar
 is past once it has left the place where the paths meet. Someone on foot at a zebra or a pelican is
 past only once they've reached the far kerb, whichever lane the vehicle is in. On a main road, the
 line where traffic waits to turn is drawn as `¦`.
+
+You can watch a scene as often as you like, and it's the same each time. A violation that's still
+open has its six seconds in each viewing. What you've caught, missed or called wrongly stays in the
+score, and no pair is scored twice.
 
 ## The record
 
@@ -79,6 +84,11 @@ the screen and the file. They hold in a practice as they do in a lesson.
 - **The record's counts.** A call adds a catch to the record just when it adds one to the score.
   Adding a result changes one count of its own rule, by one. That each miss is added just once, and
   that the last ten are kept, is only tested. Given those ten, the weakest rule is the right one.
+- **Watching again.** It goes back to the briefing, with the same traffic at the tick where it first
+  began, and does nothing while the scene is frozen or outside a scene. It leaves the score, the
+  record and all that decides the later scenes as they were. A pair that has been credited or shown
+  stays so, and one that hasn't stays open. That each moment is then drawn the same, and that only
+  those who have appeared again can be named, is only tested.
 - **Stray keys.** Asking whether to quit, and going back, leaves the game exactly as it was, however
   long that takes. Carrying on never loses a score or leaves the report. Which key does what is only
   tested.

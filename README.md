@@ -53,45 +53,52 @@ can't be edited by hand.
 
 ## What's proved
 
-The proofs cover calls that return. They don't rule out a panic, and they stop short of the keys,
-the screen and the file. They hold in a practice as they do in a lesson.
+The proofs don't rule out a crash or a hang, and they stop short of the keys, the screen and the
+file. They hold in a practice as they do in a lesson, except where it says otherwise.
+
+Several of them speak of a violation's kind, which is the rule that it broke. It's only tested that
+a violation is explained, counted and brought back under the right rule.
 
 - **Priority.** Each of the six rules makes someone wait exactly when it should, given the signs and
   lights that the two face and the ways they're going. Amber counts as red. Nobody has to wait for
   someone at a red light, and nobody on a zebra or going straight on with priority is blamed. The
   two sets of lights are never both off red.
-- **Blame.** The referee finds a violation exactly when the paths share a tile, the accused has gone
-  over their line, and just before that the other had priority and was close. Close starts four
-  tiles before the other's line, two on foot, or six before the meeting place on a roundabout. It
-  ends two tiles after the meeting place, or on foot five tiles after the line, at the far kerb. So
-  going over a zebra's line with someone on the road is always a violation. A scene's list has every
-  violation, and nothing else. It's only tested that the routes, lines and kerbs are laid out as
-  drawn, that the traffic records its moves in order, and who counts as on the ring.
+- **Blame.** The referee finds a violation exactly when two who came in different lanes have paths
+  that share a tile of the map, the accused has gone over their line, and just before that the other
+  had priority and was close. Close starts four tiles before the other's line, two on foot, or six
+  before the meeting place on a roundabout. It ends two tiles after the meeting place, or on foot at
+  the far kerb, five tiles after the line. So going over a zebra's line with someone on the road is
+  always a violation. The referee finds every violation in a scene, and makes none up. It's only
+  tested that the routes, lines and kerbs are laid out as drawn, that the traffic records its moves
+  in order, and who counts as on the ring.
 - **Agreement.** Wherever a scene is frozen, the verdicts on a pair, named one way round and the
   other, never give priority to both. This rests on the check below that no two wrong each other.
   The wording of the verdicts is only tested.
 - **Credit.** Naming a violation adds one to the score, unless that pair has already been credited
   or shown, and no other call does. The referee isn't told what was planned. A violation isn't shown
-  as missed until its six seconds are up. That both of its parties can be named is only tested.
+  as missed until its six seconds are up, unless you name its two the wrong way round, which is a
+  miss at once. That both of them can be named is only tested.
 - **Nothing is lost.** A scene can't end until each move that broke a rule has been caught, or shown
   once for each rule that it broke. That a scene does end is only tested.
 - **Second chances.** If a move isn't caught, the lesson can't end until a later scene has a
   violation of the same kind. When and where it comes back is only tested.
 - **What's owed.** A kind that's shown as missed is owed in the record. The only thing that takes it
-  off is reaching the end of a second chance for it, in which it wasn't missed. A new lesson has a
-  scene planned for each kind that's owed. That they come first and in order, and that a second
-  chance does settle its kind, is only tested.
+  off is reaching the end of a second chance for it, in which it wasn't missed. The lesson that the
+  game opens with has a scene planned for each kind that's owed, though a practice doesn't. It's
+  only tested that a lesson begun with N has them too, that they come first and in order, and that a
+  second chance does settle its kind.
 - **The record's counts.** A call adds a catch to the record just when it adds one to the score.
-  Adding a result changes one count of its own rule, by one. That each miss is added just once, and
-  that the last ten are kept, is only tested. Given those ten, the weakest rule is the right one.
+  Adding a result changes one count, by one. It's only tested that each miss is added just once,
+  that the counts last from lesson to lesson, and that the last ten results are kept. Given those
+  ten, the weakest rule is the one with the most misses.
 - **Watching again.** It goes back to the briefing, with the same traffic at the tick where it first
   began, and does nothing while the scene is frozen or outside a scene. It leaves the score, the
   record and all that decides the later scenes as they were. A pair that has been credited or shown
   stays so, and one that hasn't stays open. That each moment is then drawn the same, and that only
   those who have appeared again can be named, is only tested.
 - **Stray keys.** Asking whether to quit, and going back, leaves the game exactly as it was, however
-  long that takes. Carrying on never loses a score or leaves the report. Which key does what is only
-  tested.
+  long that takes. Going on, as Enter does, never loses a score or leaves the report. Which key does
+  what is only tested.
 
 ## What's checked as it runs
 

@@ -55,3 +55,53 @@ watching again.
 In a scratch copy, three slips together left all 116 claims proved: the referee naming the wrong
 rule for a violation, a catch being counted under the wrong rule, and N starting a lesson without
 what's owed. The program has none of them.
+
+## 2027-01-09, at fc8d51a
+
+A second look at the same code, where the first didn't go. One small bug, which loses no results.
+The code hasn't changed, so the bug above is still open.
+
+### Bug: a record with no results that's moved to the name is overwritten
+
+- **Input.** Start `tmp/main --record bob` and press Q. Start `tmp/main --seed 1 --record ann`,
+  where `ann` has some results. At the welcome page, run `mv bob ann` in another terminal. Press
+  Enter twice, wait five seconds, press Space, B and A, and then Q and Y.
+- **Right answer.** The file stays blank, the screen says "Not saved", and the game exits with 1.
+  NOTES.md has: "If another record's file has been moved to its name, that's left alone, and the
+  save fails."
+- **What it did.** It showed no "Not saved" and exited with 0, and the moved file had all of Ann's
+  old results, and the catch. So the fresh start is undone without a word. If that's acceptable,
+  it's the line in NOTES.md that needs the exception.
+
+### For the owner to decide
+
+- **A second chance can be settled without its kind being caught.** Miss scene 1 of
+  `--seed 1 --record ann`, and quit. Start `--seed 123 --record ann`, a second chance for Give way.
+  At 15 seconds name D and E, which is a Turning right catch, and let the scene end. The same move
+  broke Give way against F, but that's never shown. Now "Nothing is owed", and Give way has "0 of
+  the last 1". NOTES.md allows it. With seeds 1 to 1,000 and a miss at the T-junction, 8 opening
+  second chances for Give way can go like this, and 34 for Turning right.
+- **A miss can be recorded that was never on the screen.** With `--seed 1`, I stopped the terminal's
+  output a second into scene 1, for 14 seconds, as a stalled connection might. The traffic ran on,
+  and the record had the miss before anything more was drawn. Rule 4 has it on the screen first, and
+  the game does pause when the terminal is too small. Ctrl-S doesn't cause this.
+- **A record behind a symbolic link isn't made again.** I removed the link's target during a game.
+  Saves failed, with "Not saved" and exit code 1, so that run's record was lost. A link to a missing
+  file is refused at the start too, though README.md says that a missing file begins a new record.
+- **Backspace does nothing on a terminal that sends it as Ctrl-H.** Esc and freezing again still
+  takes the name back.
+
+### What I tried, and found right
+
+- 40 learners over four runs each, in 2,653 scenes of lessons and practices, with catches, misses,
+  swapped names, R and quitting. A model written from NOTES.md agreed on the counts, the last ten,
+  the weakest rule, what's owed, the heading's numbers, and when and where each kind came back.
+- 1,500 scenes at each junction. Nobody drove onto a crossing in use without a violation between the
+  two, or stood on one. The longest took 65 seconds. In 25 at each, no two were drawn on one cell.
+- Four games started at once on a missing file, 60 times: one got it each time. 600 kills at
+  start-up left no short record, though some left a hidden `.saving~` file beside it.
+- A save that a file size limit cut off partway: "Not saved", and then the miss once on quitting.
+- Odd `--record` arguments, repeated options, six-figure counts, and all six kinds owed at once.
+- 16 colors, `NO_COLOR` and `TERM=dumb`. With 16, the cycle lane's `┄` can't be seen, but its paint
+  can. Terminals of 0 by 0, 1 by 1 and 900 by 300, and one closed with hangups ignored.
+- Arrow keys and a paste while naming, and the six seconds by the clock.

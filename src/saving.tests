@@ -1,9 +1,10 @@
 // These tests run whole games with --record on a simulated machine, at a seed whose scenes are
 // known.
+import io
 import extra/tui
 import server/scenarios {
-  HostProcess, becomes_true, power_loss, read_file, run_command, set_disk_fault, start_command,
-  wait, write_file,
+  HostProcess, becomes_true, main_host, power_loss, read_file, run_command, set_disk_fault,
+  start_command, wait, write_file,
 }
 import ./app { App }
 import ./main
@@ -195,5 +196,79 @@ test "quitting tries a failed save again, and says so if it fails" with scenario
     if is_mended {
       expect saved_progress()[0] == "1 Give way 1 0 1 of the last 1"
     }
+  })
+}
+
+fn quit(game: HostProcess) -> Int? {
+  game.type_text("qy")
+  game.wait_for_exit(1s)
+}
+
+fn move_file(from: Path, to: Path) { main_host().run_function(() => io.rename(from, to)) }
+
+fn contents_of(file: Str) -> Text { read_file(file) else panic("there's no such file") }
+
+// Plays on this record until the first scene's violation is caught, or else missed, and quits.
+fn play_first_scene(file: Str, is_alert: Bool) {
+  game = start_game(file)
+  call = watch(game, 1).0
+  if is_alert {
+    press(game, call, "Well spotted!")
+  } else {
+    wait(6s)
+    press(game, "", "You missed one")
+  }
+
+  expect quit(game) == 0
+}
+
+// Returns whether the screen then says "Not saved".
+fn catch_is_unsaved(game: HostProcess) -> Bool {
+  press(game, watch(game, 1).0, "Well spotted!")
+  screen_of(game).contains("Not saved")
+}
+
+test "a file that's no longer a whole record is left alone, and the game says so" with scenarios {
+  scenarios.run(main.main, autostart: false, () => {
+    game = start_game()
+    left = each(contents_of("ann") + "\n", "A document. ".repeat(2000)[..20_000], "hello", "")
+    write_file("ann", left)
+    expect catch_is_unsaved(game) and quit(game) == 1 and read_file("ann") == left
+    expect (game.terminal_output() + game.stderr()).contains("isn't a whole record")
+  })
+}
+
+test "a record that's copied in is left alone, and once it's moved, quitting saves" with scenarios {
+  scenarios.run(main.main, autostart: false, () => {
+    play_first_scene("bob", is_alert: false)
+    game = start_game()
+    write_file("ann", contents_of("bob"))
+    expect catch_is_unsaved(game) and read_file("ann") == read_file("bob")
+    move_file("ann", "aside")
+    expect quit(game) == 0 and read_file("aside") == read_file("bob")
+    expect saved_progress()[0] == "1 Give way 1 0 1 of the last 1"
+  })
+}
+
+test "a record with no results that's moved in is left alone" with scenarios {
+  scenarios.run(main.main, autostart: false, () => {
+    play_first_scene("ann", is_alert: true)
+    expect quit(start_game("bob")) == 0
+    game = start_game()
+    move_file("bob", "ann")
+    expect catch_is_unsaved(game) and quit(game) == 1
+    expect (game.terminal_output() + game.stderr()).contains("another record has taken its place")
+    expect saved_progress().all(row => row.contains(" 0 0 not met yet"))
+  })
+}
+
+test "an exact copy of the record that's moved in is saved to" with scenarios {
+  scenarios.run(main.main, autostart: false, () => {
+    play_first_scene("ann", is_alert: true)
+    write_file("bob", contents_of("ann"))
+    game = start_game()
+    move_file("bob", "ann")
+    expect not catch_is_unsaved(game) and quit(game) == 0
+    expect saved_progress()[0] == "1 Give way 2 0 2 of the last 2"
   })
 }

@@ -111,3 +111,100 @@ test "a save doesn't overwrite another record that has taken the file's place" {
   expect save("ann", catches(1), catches(0)) fails Refusal { reason: :replaced, .. }
   expect Fs.files["ann"] == other
 }
+
+fn file_of(record: Record) -> List<u8> { encode_copy(record) + encode_copy(record) }
+
+// What somebody else may put at the record's name.
+type Contents =
+  | last_saved
+  | earlier_save(u8)
+  | next_save
+  | blank
+  | another_learners
+  | lengthened
+  | cut_to(u16)
+  | document(size: u16)
+  | both_copies_damaged
+
+type Put { contents: Contents, damaged_copy: Half?, is_moved_in: Bool }
+type Half = first | second
+type Changes = Int where 0 <= it <= 12
+type Step = save | save_failing_after(Changes) | remove | put(Put)
+
+// Returns the bytes, and whether they're the record that was last saved. `saves` has the number of
+// catches in each good save, and `next` the number in the one to come.
+fn bytes_for(put: Put, saves: [Int], next: Int) -> (List<u8>, Bool) {
+  last = catches(saves[saves.size - 1])
+  whole = file_of(last)
+  record = match put.contents {
+    :last_saved => last
+    :earlier_save(index) => catches(saves[index % saves.size])
+    :next_save => catches(next)
+    :blank => Record.new()
+    :another_learners => {
+      var other = copy last
+      other.add(:missed(:lights), :pelican)
+      other
+    }
+    :lengthened => return (whole + ['\n'], false)
+    :cut_to(size) => return (copy whole[..size % whole.size], false)
+    :document(size) => return (List.filled(size, u8('x')), false)
+    :both_copies_damaged => return (whole.replace("owed", "owes"), false)
+  }
+
+  var bytes = file_of(record)
+  if put.damaged_copy is some(damaged) { bytes[Int(damaged) * copy_size] = 0 }
+  (bytes, record == last)
+}
+
+test "whatever is done to the file, a save keeps all the results or leaves it alone" (
+  steps: List<Step>,
+) {
+  var saves: List<Int> = [each(0, 1)], next = saves[0] + 1
+  if saves[0] > 0 { io.save("ann", file_of(catches(saves[0]))) }
+  _ = open("ann")
+
+  var intruder: List<u8>? = none
+  for step in steps + [:save] {
+    match step {
+      :remove => {
+        io.remove("ann")
+        intruder = none
+      }
+      :put(put) => {
+        (bytes, is_own) = bytes_for(put, saves, next)
+        Fs.write_file(if put.is_moved_in { "other" } else { "ann" }, bytes)
+        if put.is_moved_in { io.rename("other", "ann", durable: false) }
+        intruder = if is_own { none } else { bytes }
+      }
+      :save | :save_failing_after(_) => {
+        if step is :save_failing_after(changes) { Fs.failing_changes = [changes] }
+        is_saved = {
+          save("ann", catches(next), catches(saves[saves.size - 1]))
+          true
+        } catch _ {
+          false
+        }
+
+        Fs.failing_changes = []
+        if intruder is some(bytes) {
+          is_left_alone = Fs.files["ann"] == bytes
+          expect is_left_alone and not is_saved
+        } else if is_saved {
+          has_results = Fs.files["ann"] == file_of(catches(next))
+          expect has_results
+          saves.push(next)
+        } else {
+          expect step is :save_failing_after(_)
+        }
+
+        next += 1
+      }
+    }
+  }
+
+  if intruder is none {
+    Disk.restart(0)
+    expect reopened() == catches(next - 1)
+  }
+}

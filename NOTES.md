@@ -27,6 +27,8 @@ Rules 1 to 8, 11 and 12 hold in a practice as they do in a lesson.
 10. Quitting never cancels a second chance that's in my record.
 11. A scene that I watch again is the same, moment for moment.
 12. Pressing R doesn't change which scenes follow, or their traffic.
+13. A save never writes over something else that was put in my record's place, and a save that
+    succeeds leaves a file that opens with all my results.
 
 ## Other rules that a player would notice
 - The rules are British: a simplified part of the Highway Code, with traffic keeping left.
@@ -82,8 +84,10 @@ Rules 1 to 8, 11 and 12 hold in a practice as they do in a lesson.
 - A record's file that can't be read or created, isn't a whole record, or is in use by another game
   is left untouched, and the game exits with 1. So is one that's empty or read-only. A file of the
   right size still opens if just one of its two copies is damaged.
-- If the file is removed during a game, the next save makes it again. If another record's file has
-  been moved to its name, that's left alone, and the save fails.
+- A file holds the record that it would open with, whether it was moved in or written in place. It's
+  only looked at in a save, so quitting with nothing to save neither makes it again nor fails.
+- A symbolic link whose target is missing is left alone, so the game doesn't start, or the save
+  fails.
 - A save that fails is tried again at the next change to the record, and when the game ends, even by
   Ctrl-C or a signal.
 - Two paths join if they go on together from where they meet, even if they part later, as on a

@@ -51,6 +51,13 @@ with 1. If a later save fails, the screen says "Not saved" until one succeeds. Q
 and exits with 1 if that fails. The file has two copies of the record, each with a checksum, so it
 can't be edited by hand.
 
+A save first reads the file. It goes ahead if that holds the very record that was last opened or
+saved, even with one copy damaged, or what was left by a save of its own that failed partway. If the
+file was removed, it's made again. Anything else is left exactly as it is, and the save fails. That
+goes for any other record, even an older or blank one, and for whatever isn't a whole record, even
+an empty file. To keep the game's results then, move that file to another name before you quit. A
+change that's made in the very instant of a save may not be noticed.
+
 ## What's proved
 
 The proofs don't rule out a crash or a hang, and they stop short of the keys, the screen and the
@@ -135,6 +142,8 @@ It's only tested that the check means the first three, and that a fair scene is 
 - `--seed` repeats the traffic, and whole lessons are played by the keys.
 - The record's file has each result that was shown, once, and still opens after a kill, a hangup, a
   power cut at any point in a save, or a save that fails. Only one game at a time gets it.
+- A save leaves alone anything else that's put in the record's place, and one that succeeds leaves a
+  file that opens with all the results.
 - A practice has its five scenes, and the progress page shows what's in the record.
 - Both paths are drawn wherever they've joined, and a roundabout's replay dots its quarter turn.
 - While the terminal is big enough, no one key but Ctrl-C ends a lesson.

@@ -9,7 +9,7 @@ import extra/term_ui as ui
 import ./app { App }
 import ./pages
 import ./record { Record }
-import ./record_file
+import ./record_file { Saved }
 import ./view
 
 // Watch the traffic, and stop it when somebody takes another's right of way.
@@ -23,16 +23,12 @@ Options is cli.Cli { seed as "--seed N", record as "--record FILE" }
 // How long the program has to finish after a signal such as SIGTERM.
 const time_to_stop = 5s
 
-// `saved` is the record as its file has it.
-data Sitting { app: App, saved: Record }
+data Sitting { app: App, saved: Saved }
 
-fn Sitting.is_saved(self, file: Path?) -> Bool { file is none or @saved == @app.record }
+fn Sitting.is_saved(self, file: Path?) -> Bool { file is none or @saved.record == @app.record }
 
 fn Sitting.save(edit self, file: Path?) {
-  if file is some(path) and not @is_saved(file) {
-    record_file.save(path, @app.record, @saved)
-    @saved = @app.record
-  }
+  if file is some(path) and not @is_saved(file) { record_file.save(path, @app.record, edit @saved) }
 }
 
 // A frame is only painted after this returns, so a result is saved before it's shown.
@@ -70,7 +66,7 @@ fn main() -> u8 {
   }
 
   app = App.new(options.seed else Random.below(Int.max_value()), kept)
-  var sitting = Sitting { app, saved: kept }
+  var sitting = Sitting { app, saved: Saved(kept) }
   ending = run_on_screen(edit sitting, file) catch e {
     return io.report(1, "waited: can't use the terminal: {e}")
   }

@@ -40,48 +40,72 @@ HeldFile is Lock {
 
 default Lock = HeldFile {}
 
+// `record` is the one that was opened, or last saved. Any save since then that failed partway may
+// have left its record in the file instead, and `unfinished` has those.
+pub type Saved { pub readonly record: Record, unfinished: List<Record> = [] }
+
+pub fn Saved.new(take record: Record) -> Saved { Saved { record } }
+
+fn Saved.is_own(self, found: Record) -> Bool { found == @record or @unfinished.has(found) }
+
 // Begins a new record if the file is missing.
 pub fn open(path: Path) -> Record {
-  (file, found) = lock_and_read(path)
+  (file, found) = lock_and_read(path, if_missing: Record.new())
   stat = file.stat()
   Lock.hold(file, stat)
   found
 }
 
-// `saved` is the record as it was opened, or last saved.
-pub fn save(path: Path, record: Record, saved: Record) {
+// Fails, and leaves the file as it is, if that holds anything but this game's own record.
+pub fn save(path: Path, record: Record, edit saved: Saved) {
   // The file may have been removed since, or put back from a copy.
   if not (io.stat(path) is some(stat) and Lock.is_held(stat)) {
-    (file, found) = lock_and_read(path)
-    if found != saved and found != Record.new() { fail refusal(file, :replaced) }
+    (file, found) = lock_and_read(path, if_missing: saved.record)
+    if not saved.is_own(found) { fail refusal(file, :replaced) }
     new_stat = file.stat()
     Lock.hold(file, new_stat)
   }
 
+  // The lock only keeps out other games, so anything else may have written in the file.
   file = io.open_to_write(path, create: false)
-  if not Lock.is_held(file.stat()) { fail refusal(file, :replaced) }
+  if not (Lock.is_held(file.stat()) and saved.is_own(read_record(file))) {
+    fail refusal(file, :replaced)
+  }
+
+  saved.unfinished.push(record)
 
   // The copy that `open` would read is written last.
   for at in if read_copy(file, 0) is none { [0, copy_size] } else { [copy_size, 0] } {
     file.write_at(at, encode_copy(record))
     file.sync()
   }
+
+  saved = Saved(record)
 }
 
-fn lock_and_read(path: Path) -> (io.File, Record) {
+fn lock_and_read(path: Path, if_missing: Record) -> (io.File, Record) {
   if not io.exists(path) {
-    empty = encode_copy(Record.new())
-    io.save_new(path, empty + empty) catch io.Error { reason: :exists, .. } {}
+    block = encode_copy(if_missing)
+    io.save_new(path, block + block) catch io.Error { reason: :exists, .. } {}
   }
 
   file = io.open_to_write(path, create: false)
-  if file.size() != 2 * copy_size { fail refusal(file, :not_whole) }
+  check_size(file)
   file.lock(0s) catch io.Error { reason: :busy, .. } { fail refusal(file, :in_use) }
-  found = read_copy(file, 0) else read_copy(file, copy_size) else fail refusal(file, :not_whole)
+  found = read_record(file)
 
   // A game that was killed may have left this copy in memory only, and the next save relies on it.
   file.sync()
   (file, found)
+}
+
+fn read_record(file: io.File) -> Record {
+  check_size(file)
+  read_copy(file, 0) else read_copy(file, copy_size) else fail refusal(file, :not_whole)
+}
+
+fn check_size(file: io.File) {
+  if file.size() != 2 * copy_size { fail refusal(file, :not_whole) }
 }
 
 // A line of JSON, padded with spaces, and then its checksum.

@@ -25,8 +25,9 @@ test "a missing file begins a record, and what's saved is there next time" (
 ) {
   var record = open("ann")
   expect record == Record.new()
+  var saved = Saved(record)
   for (outcome, place) in history { record.add(outcome, place) }
-  save("ann", record, Record.new())
+  save("ann", record, edit saved)
   expect reopened() == record and Fs.files.keys() == ["ann"]
 }
 
@@ -59,22 +60,23 @@ test "a file that isn't a whole record is refused, and left as it was" {
 }
 
 test "a record stays in use through a save, under any of its names" {
-  save("ann", catches(1), open("ann"))
+  var saved = Saved(open("ann"))
+  save("ann", catches(1), edit saved)
   file_details.make_symlink("ann", "link")
   expect open(each("ann", "./ann", "link")) fails Refusal { reason: :in_use, .. }
   expect open("bob") == Record.new()
 }
 
 test "whenever the power fails, the file has the last record saved or the one being saved" {
-  _ = open("ann")
+  var saved = Saved(open("ann"))
   Disk.garbles_torn_writes = true
-  var saved = 0
 
   // The second cut comes while a copy may still be torn from the first.
   for _ in 0..2 {
+    count = saved.record.tally(:zebra).caught
     Disk.power_loss_after = each(0..5)
     is_saved = {
-      save("ann", catches(saved + 1), catches(saved))
+      save("ann", catches(count + 1), edit saved)
       true
     } catch _ {
       false
@@ -82,33 +84,34 @@ test "whenever the power fails, the file has the last record saved or the one be
 
     Disk.restart(each(0..6))
     found = reopened()
-    expect found == catches(saved + 1) or (found == catches(saved) and not is_saved)
-    saved = found.tally(:zebra).caught
+    expect found == catches(count + 1) or (found == catches(count) and not is_saved)
+    saved = Saved(found)
   }
 }
 
 test "a save that fails leaves a record that opens, and the next catches up" {
-  _ = open("ann")
+  var saved = Saved(open("ann"))
   Fs.failing_changes = [each(0..4)]
-  expect save("ann", catches(1), catches(0)) fails io.Error { .. }
-  save("ann", catches(2), catches(0))
+  expect save("ann", catches(1), edit saved) fails io.Error { .. }
+  save("ann", catches(2), edit saved)
   Disk.restart(each(0..6))
   expect reopened() == catches(2)
 }
 
 test "a file that's removed, or put back from a copy, is saved to and locked again" {
-  save("ann", catches(1), open("ann"))
+  var saved = Saved(open("ann"))
+  save("ann", catches(1), edit saved)
   if each(true, false) { io.remove("ann") } else { io.save("ann", io.read("ann")) }
-  save("ann", catches(2), catches(1))
+  save("ann", catches(2), edit saved)
   expect open("ann") fails Refusal { reason: :in_use, .. }
   expect reopened() == catches(2)
 }
 
 test "a save doesn't overwrite another record that has taken the file's place" {
-  _ = open("ann")
+  var saved = Saved(open("ann"))
   other = encode_copy(catches(5)) + encode_copy(catches(5))
   io.save("ann", other)
-  expect save("ann", catches(1), catches(0)) fails Refusal { reason: :replaced, .. }
+  expect save("ann", catches(1), edit saved) fails Refusal { reason: :replaced, .. }
   expect Fs.files["ann"] == other
 }
 
@@ -162,7 +165,7 @@ test "whatever is done to the file, a save keeps all the results or leaves it al
 ) {
   var saves: List<Int> = [each(0, 1)], next = saves[0] + 1
   if saves[0] > 0 { io.save("ann", file_of(catches(saves[0]))) }
-  _ = open("ann")
+  var saved = Saved(open("ann"))
 
   var intruder: List<u8>? = none
   for step in steps + [:save] {
@@ -180,7 +183,7 @@ test "whatever is done to the file, a save keeps all the results or leaves it al
       :save | :save_failing_after(_) => {
         if step is :save_failing_after(changes) { Fs.failing_changes = [changes] }
         is_saved = {
-          save("ann", catches(next), catches(saves[saves.size - 1]))
+          save("ann", catches(next), edit saved)
           true
         } catch _ {
           false

@@ -211,3 +211,12 @@ test "whatever is done to the file, a save keeps all the results or leaves it al
     expect reopened() == catches(next - 1)
   }
 }
+
+test "a save to a copy that was only just moved in outlasts a power cut" {
+  var saved = Saved(open("ann"))
+  io.copy_file("ann", "backup")
+  io.rename("backup", "ann", durable: false)  // as mv does
+  save("ann", catches(1), edit saved)
+  Disk.restart(each(0..6))
+  expect reopened() == catches(1)
+}

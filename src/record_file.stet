@@ -94,8 +94,10 @@ fn lock_and_read(path: Path, if_missing: Record) -> (io.File, Record) {
   file.lock(0s) catch io.Error { reason: :busy, .. } { fail refusal(file, :in_use) }
   found = read_record(file)
 
-  // A game that was killed may have left this copy in memory only, and the next save relies on it.
+  // A move, or a game that was killed, may have left this copy or its name in memory only, and the
+  // next save relies on both.
   file.sync()
+  io.sync_parent(path)
   (file, found)
 }
 

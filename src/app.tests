@@ -4,15 +4,16 @@ import ./scene { Scene }
 
 // Watches a scene from its briefing to its end. An alert player calls each violation at once.
 fn App.watch_scene(edit self, is_alert: Bool) {
-  violations = referee.violations(@round.scene)
+  @watch_calling(if is_alert { referee.violations(@round.scene) } else { [] })
+}
+
+fn App.watch_calling(edit self, violations: [Violation]) {
   @carry_on()
   while @stage is not :scene_over {
     @tick()
     if @stage is :reviewing(_, _) { @carry_on() }
     for violation in violations {
-      if is_alert and @round.now == violation.moment + 1 {
-        @call(violation.offender, violation.victim)
-      }
+      if @round.now == violation.moment + 1 { @call(violation.offender, violation.victim) }
     }
   }
 }
@@ -239,10 +240,8 @@ test "a second chance that's settled stays so, though it's watched again without
 
 // At the briefing of a second chance for Give way, whose one mistake wrongs two road users.
 fn second_chance_with_two_victims() -> App {
-  var kept = Record.new()
-  kept.add(:missed(:give_way), :t_junction)
   for seed in 0..1000 {
-    app = resumed(kept, seed)
+    app = second_chance(:give_way, seed)
     if referee.violations(app.round.scene) is [one, other]
         and (one.offender, one.moment, one.rule) == (other.offender, other.moment, other.rule) {
       return app
@@ -305,4 +304,33 @@ test "watching again changes no scene that follows, and no result" (
   again.start_another_lesson()
   is_same = again.play_lesson([]) == once.play_lesson([])
   expect is_same
+}
+
+// At the briefing of a new run's second chance for this kind of mistake.
+fn second_chance(rule: Rule, seed: Int, missed_at: Junction = :t_junction) -> App {
+  var kept = Record.new()
+  kept.add(:missed(rule), missed_at)
+  resumed(kept, seed)
+}
+
+// The scene's violations, with those of each move together.
+fn App.moves(self) -> List<List<Violation>> {
+  referee.violations(@round.scene).group_by(each => (each.offender, each.moment)).values()
+}
+
+// Seeds whose first try at a second chance for Give way only breaks it along with another rule.
+const mixed_move_seeds = [123, 274, 312, 365]
+
+test "catching only moves that break another rule too leaves a second chance owed" {
+  var app = second_chance(:give_way, each(mixed_move_seeds))
+  others = referee.violations(app.round.scene).filter(violation => violation.rule != :give_way)
+  app.watch_calling(each(others, []))
+  expect app.owed().has(:give_way) and app.lesson.missed(:give_way) > 0
+}
+
+test "catching every move of a second chance catches its kind, whichever victims are named" {
+  var app = second_chance(:give_way, each(mixed_move_seeds))
+  app.watch_calling(app.moves().map(victims => each(victims)))
+  expect app.record.tally(:give_way).caught > 0 and app.owed() == []
+  expect app.lesson.outcomes.all(outcome => outcome is :caught(_))
 }

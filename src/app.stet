@@ -64,13 +64,14 @@ pub type App {
     }
   }
 
-  // Nothing takes a kind off what's owed but the end of a second chance for it, in which it wasn't
-  // missed.
+  // Nothing takes a kind off what's owed but the end of a second chance for it, in which it was
+  // caught, and wasn't missed.
   claim every pub method {
     every rule: Rule {
       if (old self).record.owes(rule) and not @record.owes(rule) {
         @stage is :scene_over
           and @lesson.slot.revises == rule
+          and @round.has_caught(rule)
           and referee.violations(@round.scene)
             .all(violation => violation.rule != rule or not @round.has_shown(violation))
       }

@@ -334,3 +334,23 @@ test "catching every move of a second chance catches its kind, whichever victims
   expect app.record.tally(:give_way).caught > 0 and app.owed() == []
   expect app.lesson.outcomes.all(outcome => outcome is :caught(_))
 }
+
+// For each move in turn, a choice picks one of its victims to name, or nobody.
+test "a second chance is settled by catching every move, and only by a catch of its kind" (
+  rule: Rule,
+  missed_at: Junction,
+  seed: Int,
+  choices: [u8?; 4],
+) {
+  var app = second_chance(rule, seed, missed_at), calls = List<Violation>()
+  moves = app.moves()
+  expect moves.any(victims => victims.all(violation => violation.rule == rule))
+  for index, victims in moves {
+    if choices[index % choices.size] is some(choice) { calls.push(victims[choice % victims.size]) }
+  }
+
+  app.watch_calling(calls)
+  tally = app.record.tally(rule)
+  if calls.size == moves.size { expect not app.record.owes(rule) }
+  expect if app.record.owes(rule) { tally.missed > 1 } else { tally.caught > 0 }
+}

@@ -44,6 +44,13 @@ pub spec fn Round.has_credited(self, violation: Violation) -> Bool {
   }
 }
 
+// The player has named two road users, of whom the first broke this very rule against the second.
+pub spec fn Round.has_caught(self, rule: Rule) -> Bool {
+  any each in @violations {
+    each.rule == rule and @caught.has(Pair { accused: each.offender, other: each.victim })
+  }
+}
+
 // The player has been shown that this move broke this rule.
 pub spec fn Round.has_shown(self, violation: Violation) -> Bool {
   any each in @violations {
@@ -59,6 +66,7 @@ spec fn is_same_move(one: Violation, other: Violation) -> Bool {
 
 pub fn Round.new(played: Scene) -> Round {
   claim every each: Pair { not result.is_settled(each) }
+  claim every rule: Rule { not result.has_caught(rule) }
   claim result.scene == played
 
   // The scene starts before anyone appears.
@@ -122,6 +130,8 @@ pub fn Round.advance(edit self) -> Verdict? {
       }
   }
 
+  claim every rule: Rule { @has_caught(rule) == (old self).has_caught(rule) }
+
   late = @violations.find_where(violation => {
     @now >= violation.moment + time_to_call and not @is_dealt_with(violation)
   })
@@ -175,6 +185,11 @@ pub fn Round.call(edit self, pair: Pair) -> Verdict {
 
   claim every each in @violations {
     if @has_shown(each) != (old self).has_shown(each) { result.outcome == :swapped(each.rule) }
+  }
+
+  // A kind is only caught by a call that's scored under its rule.
+  claim every rule: Rule {
+    if @has_caught(rule) != (old self).has_caught(rule) { result.outcome == :caught(rule) }
   }
 
   finding = @judge(pair)

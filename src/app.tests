@@ -1,3 +1,4 @@
+import crc
 import ./junction { Junction }
 import ./referee { Violation }
 import ./scene { Scene }
@@ -188,6 +189,24 @@ test "practising uses up none of a seed's lessons, and each practice is new" (se
     expect is_same
     plain.start_another_lesson()
   }
+}
+
+fn fingerprint(scenes: [Scene]) -> Text {
+  moves = scenes.flat_map(played => played.users.map(user => "{played.junction} {user}"))
+  crc.crc32(0, moves.join("\n")).hex(8)
+}
+
+// Both samples have a scene whose every mistake breaks two rules at once.
+test "a seed's ten scenes, and a practice's five, are those that it has always had" {
+  var lessons = List<Scene>(), practices = List<Scene>()
+  for seed in 0..30 {
+    var app = App.new(seed)
+    lessons.append(app.play_lesson([1]))
+    app.begin_practice(if seed % 2 == 0 { :give_way } else { :right_turn })
+    practices.append(app.play_lesson([1]))
+  }
+
+  expect fingerprint(lessons) == "8ff153f0" and fingerprint(practices) == "21a52a59"
 }
 
 // At the briefing of a Turning right practice whose first scene also has a Give way violation.

@@ -6,7 +6,7 @@
   credit once and keep every result. So for now a scene's results last through all its viewings.
 
 ## Rules that must always hold
-Rules 1 to 8, 11 and 12 hold in a practice as they do in a lesson.
+Rules 1 to 8, 11, 12 and 14 hold in a practice as they do in a lesson.
 
 1. Nobody is blamed unless their path crossed that of someone who had priority and was close enough
    to be affected.
@@ -29,6 +29,7 @@ Rules 1 to 8, 11 and 12 hold in a practice as they do in a lesson.
 12. Pressing R doesn't change which scenes follow, or their traffic.
 13. A save never writes over something else that was put in my record's place, and a save that
     succeeds leaves a file that opens with all my results.
+14. A kind stops being owed only if I caught that kind in its second chance.
 
 ## Other rules that a player would notice
 - The rules are British: a simplified part of the Highway Code, with traffic keeping left.
@@ -63,6 +64,8 @@ Rules 1 to 8, 11 and 12 hold in a practice as they do in a lesson.
   another junction than that miss's if its rule applies at one. If it's missed again it comes back
   again, with no limit. Missing it again before it has come back adds no scene, and doesn't put that
   one off.
+- Every second chance has a move that breaks its rule and no other. So catching every move in it, by
+  naming any victim, settles it. In other scenes, a planned mistake may break two rules at once.
 - A kind is owed until a second chance for it reaches "End of the scene" without that kind being
   missed in it, in any viewing so far. Watching it again after that only makes the kind owed if it's
   then missed. Catching it in any other scene settles nothing. Missing it again keeps its place

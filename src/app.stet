@@ -43,6 +43,11 @@ pub type App {
     referee.violations(@round.scene).any(violation => violation.rule == rule)
   }
 
+  // A second chance has a move that breaks its rule and no other.
+  claim if @lesson.slot.revises is some(rule) {
+    director.is_broken_alone(rule, referee.violations(@round.scene))
+  }
+
   // The player only leaves a scene once it's over, and the lesson once nothing is owed.
   claim if @stage is :scene_over | :finished { @round.is_over() }
   claim every rule: Rule {

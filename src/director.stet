@@ -5,14 +5,15 @@ import ./fairness
 import ./grid { Heading }
 import ./junction { Junction, Route }
 import ./meeting { Meeting }
-import ./referee
+import ./referee { Violation }
 import ./rules { Rule }
 import ./scene { Kind, Scene, User }
 import ./signals
 import ./traffic { Entrant }
 
-// A scene has at least these mistakes. Others may happen by themselves.
-pub data Plan { junction: Junction, mistakes: List<Rule> }
+// A scene has at least these mistakes. Others may happen by themselves. If there's a `lone_rule`,
+// some move breaks that rule and no other.
+pub data Plan { junction: Junction, mistakes: List<Rule>, lone_rule: Rule? = none }
 
 // Two road users, of whom `yielding` should wait for `priority`.
 data Encounter { yielding: User, priority: User, place: Meeting }
@@ -36,6 +37,8 @@ pub fn stage(plan: Plan, edit rng: Rng) -> Scene {
     referee.violations(result).any(violation => violation.rule == rule)
   }
 
+  claim if plan.lone_rule is some(rule) { is_broken_alone(rule, referee.violations(result)) }
+
   loop {
     played = traffic.run(plan.junction, cast(plan, edit rng)) else continue
 
@@ -49,8 +52,18 @@ fn fits(played: Scene, plan: Plan) -> Bool {
   found = referee.violations(played)
   offenders = Set.of(found.map(violation => violation.offender))
   plan.mistakes.all(rule => found.any(violation => violation.rule == rule))
+    and (plan.lone_rule is not some(lone) or is_broken_alone(lone, found))
     and offenders.size * 3 <= played.users.size
     and fairness.is_fair(played)
+}
+
+// Whether some move breaks this rule against everyone whom it wrongs.
+pub fn is_broken_alone(rule: Rule, found: [Violation]) -> Bool {
+  found.any(one => {
+    found.all(other => {
+      other.offender != one.offender or other.moment != one.moment or other.rule == rule
+    })
+  })
 }
 
 fn cast(plan: Plan, edit rng: Rng) -> List<Entrant> {

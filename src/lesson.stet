@@ -22,8 +22,10 @@ pub type Lesson {
   course: List<Plan>,
   debts: List<Debt> = [],
 }
-  // A second chance has the mistake that it's for.
-  claim if @slot.revises is some(rule) { @slot.plan.mistakes.has(rule) }
+  // A second chance has the mistake that it's for, in a move that can't be caught as another kind.
+  claim if @slot.revises is some(rule) {
+    @slot.plan.mistakes.has(rule) and @slot.plan.lone_rule == rule
+  }
 
 // Each of these brings in a new rule or a new kind of junction.
 const introductions: List<(Junction, Rule)> = [
@@ -135,7 +137,8 @@ fn Lesson.is_revision_due(self) -> Bool {
 
 fn revision(debt: Debt, edit rng: Rng) -> Slot {
   place = junction_for(debt.rule, avoided: debt.junction, rng: edit rng)
-  Slot { plan: Plan { junction: place, mistakes: [debt.rule] }, revises: debt.rule }
+  plan = Plan { junction: place, mistakes: [debt.rule], lone_rule: debt.rule }
+  Slot { plan, revises: debt.rule }
 }
 
 // A junction where the rule applies, which is only the avoided one if there's no other.

@@ -688,3 +688,34 @@ test "a violation that was caught or missed is already counted when it's watched
   _ = player.film()
   expect player.look().contains("End of the scene") and player.look().contains(score)
 }
+
+test "a pair that was caught is already counted when it's named the other way round" {
+  var player = Player()
+  _ = player.film(50)
+  expect player.press(" ba").contains("Well spotted!")
+  (shown, kept) = (player.look(), copy player.game.record)
+  again = player.press("\r ab")
+  expect again.contains("Already counted") and again.contains("B should have waited for A.")
+  expect again.contains("Scene 1 of 10") and again.contains("Caught 1  Missed 0  Wrong 0")
+  expect player.game.record == kept and kept.owed == []
+
+  // Below the headline, the replay and the explanation are those of the catch.
+  expect again.lines()[2..] == shown.lines()[2..]
+}
+
+test "so is a pair that was shown, but only once its violation has happened in this viewing" {
+  var player = Player()
+  _ = player.film()
+  expect player.look().contains("You missed one")
+  _ = player.press("r")
+  _ = player.film(50)
+  shown = player.press(" ab")
+  expect shown.contains("Already counted") and shown.contains("Scene 1 of 11")
+  expect shown.contains("Caught 0  Missed 1  Wrong 0")
+
+  _ = player.press("r")
+  _ = player.film(35)
+  early = player.press(" ab")
+  expect early.contains("No violation there") and early.contains("Caught 0  Missed 1  Wrong 1")
+  expect player.game.record.tally(:give_way).missed == 1
+}

@@ -60,6 +60,10 @@ pub spec fn Round.has_shown(self, violation: Violation) -> Bool {
   }
 }
 
+spec fn Round.has_happened(self, pair: Pair) -> Bool {
+  referee.takes_right_of_way(@scene.users[pair.accused], @scene.users[pair.other], @now)
+}
+
 spec fn is_same_move(one: Violation, other: Violation) -> Bool {
   one.offender == other.offender and one.moment == other.moment
 }
@@ -158,13 +162,23 @@ pub fn Round.rewind(edit self) {
 // The player says who should have waited for whom.
 pub fn Round.call(edit self, pair: Pair) -> Verdict {
   // Every real violation earns credit, unless it has been credited or revealed already.
-  claim (result.outcome is :caught(_))
-    == (referee.takes_right_of_way(@scene.users[pair.accused], @scene.users[pair.other], @now)
-      and not (old self).is_settled(pair))
+  claim (result.outcome is :caught(_)) == (@has_happened(pair) and not (old self).is_settled(pair))
   claim if result.outcome is :caught(_) { @is_settled(pair) }
   claim every each: Pair {
     if (old self).is_settled(each) { @is_settled(each) }
   }
+
+  // A call is wrong just when neither of the two has wronged the other so far in this viewing.
+  claim (result.outcome is :mistaken)
+    == not (@has_happened(pair) or @has_happened(Pair { accused: pair.other, other: pair.accused }))
+
+  // Any other verdict has them the right way round, and changes nothing if they've been counted.
+  claim if result.outcome is not :mistaken {
+    @has_happened(result.pair)
+      and (result.outcome is :repeated) == (old self).is_settled(result.pair)
+  }
+
+  claim if result.outcome is :repeated { identical(self, old self) }
 
   // What's explained is the referee's own finding, on the two who were named.
   claim result.pair == pair or result.pair == Pair { accused: pair.other, other: pair.accused }

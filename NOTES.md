@@ -1,12 +1,10 @@
 # Notes
 
 ## Open questions
-- In a scene that's watched again, should a violation that was already caught or shown be scored
-  afresh? The ticket has me "freeze and call as on the first viewing", but rules 2, 5 and 9 give
-  credit once and keep every result. So for now a scene's results last through all its viewings.
+None.
 
 ## Rules that must always hold
-Rules 1 to 8, 11, 12 and 14 hold in a practice as they do in a lesson.
+Rules 1 to 8, 11, 12, 14 and 15 hold in a practice as they do in a lesson.
 
 1. Nobody is blamed unless their path crossed that of someone who had priority and was close enough
    to be affected.
@@ -30,6 +28,7 @@ Rules 1 to 8, 11, 12 and 14 hold in a practice as they do in a lesson.
 13. A save never writes over something else that was put in my record's place, and a save that
     succeeds leaves a file that opens with all my results.
 14. A kind stops being owed only if I caught that kind in its second chance.
+15. I'm never told "No violation there" about two who have had one in this viewing.
 
 ## Other rules that a player would notice
 - The rules are British: a simplified part of the Highway Code, with traffic keeping left.
@@ -52,14 +51,16 @@ Rules 1 to 8, 11, 12 and 14 hold in a practice as they do in a lesson.
 - Each wronged pair is scored by itself. So a move that was shown as missed can still earn credit by
   naming a second victim, and one that was caught counts as missed too if a second pair is named the
   wrong way round.
-- Naming the right two the wrong way round counts as a miss, since the replay gives the answer.
+- Naming the right two the wrong way round counts as a miss, since the replay gives the answer. But
+  once a pair has been caught or shown, naming them either way round gives "Already counted", with
+  the replay and explanation the right way round. No number changes, and nothing new is owed.
 - Any other wrong call is counted and explained, and a real violation can still be caught after it.
 - Anyone who has appeared in this viewing of the scene can be named, even after they've left.
 - Pressing R is neither a miss nor a wrong call, and takes back no result. A violation that's still
   open has its six seconds again. One that was caught or shown in an earlier viewing isn't shown as
   missed, and naming its pair gives "Already counted". A wrong call counts each time that it's made.
 - A call is judged by the moment on the screen, so naming a violation before it has happened in this
-  viewing is a wrong call.
+  viewing is a wrong call, even if it was counted in an earlier one.
 - A missed kind comes back after at least one other scene, while the ten or the five last, and at
   another junction than that miss's if its rule applies at one. If it's missed again it comes back
   again, with no limit. Missing it again before it has come back adds no scene, and doesn't put that

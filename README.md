@@ -85,6 +85,10 @@ a violation is explained, counted and brought back under the right rule.
   or shown, and no other call does. The referee isn't told what was planned. A violation isn't shown
   as missed until its six seconds are up, unless you name its two the wrong way round, which is a
   miss at once. That both of them can be named is only tested.
+- **Wrong calls.** A call is wrong just when neither of the two has wronged the other so far in this
+  viewing. Any other verdict has them the right way round. If that pair has been credited or shown,
+  it's a repeat, which leaves the scene's results and the record's counts as they were. That it then
+  says "Already counted", and leaves the heading's numbers alone, is only tested.
 - **Nothing is lost.** A scene can't end until each move that broke a rule has been caught, or shown
   once for each rule that it broke. That a scene does end is only tested.
 - **Second chances.** If a move isn't caught, the lesson can't end until a later scene has a

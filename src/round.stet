@@ -13,10 +13,10 @@ pub type Outcome =
   | caught(Rule)
   | missed(Rule)
   | swapped(Rule)  // The right two, but the wrong way round.
-  | repeated       // A real violation that has already been dealt with.
+  | repeated       // A real violation that has already been counted, named either way round.
   | mistaken
 
-// What to replay and explain. For a swapped call, the pair is the right way round.
+// What to replay and explain. For a violation, the pair is the right way round.
 pub data Verdict { outcome: Outcome, pair: Pair, finding: Finding }
 
 pub type Round {
@@ -214,7 +214,11 @@ pub fn Round.call(edit self, pair: Pair) -> Verdict {
   }
 
   reversed = Pair { accused: pair.other, other: pair.accused }
-  if @judge(reversed) is :violation(rule) and not @is_settled(reversed) {
+  if @judge(reversed) is :violation(rule) {
+    if @is_settled(reversed) {
+      return Verdict { outcome: :repeated, pair: reversed, finding: :violation(rule) }
+    }
+
     @revealed.push(reversed)
     return Verdict { outcome: :swapped(rule), pair: reversed, finding: :violation(rule) }
   }

@@ -130,5 +130,5 @@ test "a pair that was caught, missed or swapped isn't scored again after a rewin
 
   round.rewind()
   round.run_to(110)
-  expect round.name(0, 1) == :repeated and round.name(1, 0) == :mistaken and round.run_out() == []
+  expect round.name(0, 1) == :repeated and round.name(1, 0) == :repeated and round.run_out() == []
 }

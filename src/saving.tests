@@ -72,8 +72,12 @@ test "what was shown is in the record once, however the game stops" with scenari
     game = start_game()
     (call, swapped) = watch(game, 1)
     press(game, call, "Well spotted!")
-    press(game, "\r" + swapped, "No violation there")
-    press(game, "\r" + call, "Already counted")
+    press(game, "\r" + swapped, "Already counted")
+    press(game, "\r", "Watch for anyone")
+    press(game, call, "Already counted")
+    press(game, "\r", "Watch for anyone")
+    wait(2s)
+    press(game, " bc", "No violation there")
     press(game, watch(game, 2).1, "The other way round")
     match each("kill", "power cut", "hangup", "Ctrl-C", "Q") {
       "kill" => game.signal(:kill)

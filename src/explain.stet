@@ -92,7 +92,7 @@ pub fn reason(current: Round, verdict: Verdict) -> Text {
       if users[verdict.pair.accused].route.tiles[0] == users[verdict.pair.other].route.tiles[0] {
         "{accused} and {other} came in the same lane, so one was only following the other."
       } else {
-        "The paths of {accused} and {other} don't cross, so neither had to wait."
+        "The paths of {accused} and {other} don't cross or join, so neither had to wait."
       }
     }
   }

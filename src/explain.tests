@@ -47,7 +47,7 @@ test "a mistaken call is told which condition wasn't met" {
   expect reason_at(155, 3, 1) == "B had priority, and D didn't go until B was past."
   expect reason_at(130, 2, 0)
     == "It was C who had priority.\nA had a give-way line and C had the main road."
-  expect reason_at(130, 0, 4) == "The paths of A and E don't cross, so neither had to wait."
+  expect reason_at(130, 0, 4) == "The paths of A and E don't cross or join, so neither had to wait."
   expect reason_at(130, 3, 0).ends_with("one was only following the other.")
 }
 

@@ -719,3 +719,12 @@ test "so is a pair that was shown, but only once its violation has happened in t
   expect early.contains("No violation there") and early.contains("Caught 0  Missed 1  Wrong 1")
   expect player.game.record.tally(:give_way).missed == 1
 }
+
+test "the verdict on paths that never meet says cross or join, and all of it is on the screen" {
+  var player = Player()
+  _ = player.film(75)
+  lines = player.press(" bc").lines()[1..=picture.rows]
+  beside_map = lines.map(line => copy line.pad_end(columns).last_bytes(panel.columns))
+  expect lines_of(beside_map.join(" "))
+    == ["No violation there The paths of B and C don't cross or join, so neither had to wait."]
+}

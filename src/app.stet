@@ -260,6 +260,13 @@ pub fn App.go_back(edit self) {
 }
 
 fn review(edit lesson: Lesson, edit record: Record, verdict: Verdict) -> Stage {
+  // A catch adds one to the score and to the record, and no other verdict does.
+  spec earned = if verdict.outcome is :caught(_) { 1 } else { 0 }
+  claim Rule.all.sum(rule => lesson.caught(rule))
+    == Rule.all.sum(rule => (old lesson).caught(rule)) + earned
+  claim Rule.all.sum(rule => record.tally(rule).caught)
+    == Rule.all.sum(rule => (old record).tally(rule).caught) + earned
+
   lesson.record(verdict.outcome)
   record.add(verdict.outcome, lesson.slot.plan.junction)
   :reviewing(verdict, 0)

@@ -182,6 +182,7 @@ pub fn violations(scene: Scene) -> List<Violation> {
 
   var found = List<Violation>()
   for offender, accused in scene.users {
+    // All that's been found so far is real, and is timed at its line.
     invariant every each in found { broken_rule(scene, each.offender, each.victim) == each.rule }
     invariant every each in found { is_timed_at_line(scene, each) }
 

@@ -1,7 +1,8 @@
 # Notes
 
 ## Open questions
-None.
+- If my record is behind a symbolic link, and its target is removed, should a save make it again?
+  For now a link to a missing file is left alone, so the save fails, and a game doesn't start on it.
 
 ## Rules that must always hold
 Rules 1 to 8, 11, 12, 14 and 15 hold in a practice as they do in a lesson.
@@ -90,8 +91,6 @@ Rules 1 to 8, 11, 12, 14 and 15 hold in a practice as they do in a lesson.
   right size still opens if just one of its two copies is damaged.
 - A file holds the record that it would open with, whether it was moved in or written in place. It's
   only looked at in a save, so quitting with nothing to save neither makes it again nor fails.
-- A symbolic link whose target is missing is left alone, so the game doesn't start, or the save
-  fails.
 - A save that fails is tried again at the next change to the record, and when the game ends, even by
   Ctrl-C or a signal.
 - Two paths join if they go on together from where they meet, even if they part later, as on a

@@ -87,19 +87,19 @@ a violation is explained, counted and brought back under the right rule.
   miss at once. That both of them can be named is only tested.
 - **Wrong calls.** A call is wrong just when neither of the two has wronged the other so far in this
   viewing. Any other verdict has them the right way round. If that pair has been credited or shown,
-  it's a repeat, which leaves the scene's results and the record's counts as they were. That it then
-  says "Already counted", and leaves the heading's numbers alone, is only tested.
+  it's a repeat, which earns no credit and leaves the scene as it was. That it then says "Already
+  counted", adds no miss or wrong call, and makes nothing owed, is only tested.
 - **Nothing is lost.** A scene can't end until each move that broke a rule has been caught, or shown
   once for each rule that it broke. That a scene does end is only tested.
 - **Second chances.** If a move isn't caught, the lesson can't end until a later scene has a
-  violation of the same kind. Every second chance has a move that breaks its rule and no other. When
-  and where it comes back is only tested.
+  violation of the same kind. When and where it comes back is only tested.
 - **What's owed.** A kind that's shown as missed is owed in the record. The only thing that takes it
   off is reaching the end of a second chance for it, in which a violation of that very rule was
-  caught, and none was shown as missed. The lesson that the game opens with has a scene planned for
-  each kind that's owed, though a practice doesn't. It's only tested that a lesson begun with N has
-  them too, that they come first and in order, and that catching every move of a second chance, by
-  naming any victim, does settle its kind.
+  caught, and none was shown as missed. This rests on the check below that a second chance has a
+  move that breaks its rule alone. The lesson that the game opens with has a scene planned for each
+  kind that's owed, though a practice doesn't. It's only tested that a lesson begun with N has them
+  too, that they come first and in order, and that catching every move of a second chance, by naming
+  any victim, does settle its kind.
 - **The record's counts.** A call adds a catch to the record just when it adds one to the score.
   Adding a result changes one count, by one. It's only tested that each miss is added just once,
   that the counts last from lesson to lesson, and that the last ten results are kept. Given those
@@ -116,8 +116,8 @@ a violation is explained, counted and brought back under the right rule.
 ## What's checked as it runs
 
 Each scene is played out before it's shown, and is thrown away unless it has its planned mistakes
-and is fair. A second chance also needs a move that breaks its rule alone. It's proved that no scene
-is shown without passing that check. In a fair scene:
+and is fair. A second chance also needs a move that breaks its rule and no other. It's proved that
+no scene is shown without passing that check. In a fair scene:
 
 - Both parties to each violation are in view for 1.5 seconds beforehand, and traffic doesn't hide
   all the dots in the victim's lane. Their lights don't change from then until the offender is

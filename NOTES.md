@@ -1,9 +1,5 @@
 # Notes
 
-## Open questions
-- If my record is behind a symbolic link, and its target is removed, should a save make it again?
-  For now a link to a missing file is left alone, so the save fails, and a game doesn't start on it.
-
 ## Rules that must always hold
 Rules 1 to 8, 11, 12, 14 and 15 hold in a practice as they do in a lesson.
 

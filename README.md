@@ -58,6 +58,14 @@ goes for any other record, even an older or blank one, and for whatever isn't a 
 an empty file. To keep the game's results then, move that file to another name before you quit. A
 change that's made in the very instant of a save may not be noticed.
 
+## Two limits
+
+The traffic runs on while a terminal's output is stalled, as it may be on a poor connection. So a
+miss can be recorded that you never saw.
+
+A symbolic link to a missing record is left alone. A game won't start on it, and if the record
+behind the link is removed during a game, a save to it fails.
+
 ## What's proved
 
 The proofs don't rule out a crash or a hang, and they stop short of the keys, the screen and the

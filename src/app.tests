@@ -209,6 +209,19 @@ test "a seed's ten scenes, and a practice's five, are those that it has always h
   expect fingerprint(lessons) == "8ff153f0" and fingerprint(practices) == "21a52a59"
 }
 
+test "a seed's second chances are those that it has always had, and come when they always have" {
+  var scenes = List<Scene>()
+  for seed in 0..10 {
+    var app = resumed(lights_and_zebra_owed(), seed)
+    while app.stage is :briefing {
+      scenes.push(app.round.scene)
+      app.play_scene(is_alert: app.lesson.scene_number > 6 + seed)
+    }
+  }
+
+  expect fingerprint(scenes) == "e0ff8dd2"
+}
+
 // At the briefing of a Turning right practice whose first scene also has a Give way violation.
 fn practice_with_a_surprise() -> App {
   for seed in 0..1000 {

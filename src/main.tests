@@ -61,6 +61,45 @@ test "a seed gives the same traffic each time, and without one it's new each tim
   expect opening([]) != opening([])
 }
 
+// What's printed once the terminal has been put back.
+fn printed_at_exit() -> Text {
+  (_, some(rest)) = Stdout.out.utf8_lossy().cut_text("\x1b[?1049l") else panic("it wasn't put back")
+  rest
+}
+
+test "nothing is printed if there's no result yet, or after Ctrl-C" {
+  run_as_written()
+  Env.arguments = ["--seed", "1"]
+  (keys, code) = each(("qy", 0), (" ba\x03", 130))
+  Stdin.after(1s, "\r\r")
+  Stdin.after(6s, keys)
+  expect main() == code and printed_at_exit() == ""
+}
+
+test "a wrong call alone is enough for a report" {
+  run_as_written()
+  Env.arguments = ["--seed", "1"]
+  Stdin.after(1s, "\r\r")
+  Stdin.after(8.5s, " bcqy")
+  expect main() == 0
+  expect printed_at_exit() == """
+    HOW YOU DID
+
+    Rule            Caught  Missed
+    Give way             0       0
+    Turning right        0       0
+    Zebra                0       0
+    Roundabout           0       0
+    Cycle lane           0       0
+    Lights               0       0
+
+    Wrong calls: 1
+
+    You didn't miss a thing.
+
+    """
+}
+
 test "a seed that isn't a number is refused" {
   Env.arguments = ["--seed", "seven"]
   expect main() == 2 and Stdout.out.is_empty()

@@ -1,10 +1,11 @@
 // These tests run whole games with --record on a simulated machine, at a seed whose scenes are
 // known.
+import file_details
 import io
 import extra/tui
 import server/scenarios {
-  HostProcess, becomes_true, main_host, power_loss, read_file, run_command, set_disk_fault,
-  start_command, wait, write_file,
+  HostProcess, becomes_true, main_host, power_loss, read_file, remove_file, run_command,
+  set_disk_fault, start_command, wait, write_file,
 }
 import ./app { App }
 import ./main
@@ -23,8 +24,8 @@ fn press(game: HostProcess, keys: Str, expected: Str) {
   expect becomes_true(1s, () => screen_of(game).contains(expected))
 }
 
-fn start_game(file: Str = "ann") -> HostProcess {
-  game = start_command("--seed 1 --record {file}", has_terminal: true)
+fn start_game(file: Str = "ann", seed: Int = 1) -> HostProcess {
+  game = start_command("--seed {seed} --record {file}", has_terminal: true)
   press(game, "", "Your record is kept in {file}")
   game
 }
@@ -274,5 +275,52 @@ test "an exact copy of the record that's moved in is saved to" with scenarios {
     move_file("bob", "ann")
     expect not catch_is_unsaved(game) and quit(game) == 0
     expect saved_progress()[0] == "1 Give way 2 0 2 of the last 2"
+  })
+}
+
+test "a link to a missing record is left alone, by a save and by a new game" with scenarios {
+  scenarios.run(main.main, autostart: false, () => {
+    expect quit(start_game()) == 0
+    main_host().run_function(() => file_details.make_symlink("ann", "link"))
+    game = start_game("link")
+    remove_file("ann")
+    expect catch_is_unsaved(game) and quit(game) == 1
+    said = game.terminal_output() + game.stderr()
+    expect said.contains(`waited: couldn't save the record "link": no such file or folder`)
+    expect said.contains("HOW YOU DID") and read_file("ann") is none
+    expect_refused("link", `waited: can't use the record "link": no such file or folder`)
+    expect main_host().run_function(() => file_details.link_target("link")) == "ann".bytes
+  })
+}
+
+test "quitting with nothing to save doesn't make a removed file again" with scenarios {
+  scenarios.run(main.main, autostart: false, () => {
+    game = start_game()
+    expect not catch_is_unsaved(game)
+    remove_file("ann")
+    expect quit(game) == 0 and read_file("ann") is none
+    expect game.terminal_output().contains("HOW YOU DID")
+  })
+}
+
+test "a missed move can still be caught by its second victim, and both are saved" with scenarios {
+  scenarios.run(main.main, autostart: false, () => {
+    game = start_game(seed: 4)
+    game.type_text("\r\r")
+    wait(20s)
+    press(game, "", "You missed one")
+    press(game, "", "B should have waited for A.")
+    game.type_text("r\r")
+    wait(5s)
+    press(game, " bc", "Well spotted!")
+    expect ["Scene 1 of 11", "Caught 1  Missed 1  Wrong 0"].all(
+      text => screen_of(game).contains(text)
+    )
+    expect quit(game) == 0
+    press(
+      start_game(),
+      "p",
+      "1  Give way             1       1   1 of the last 2     owed  weakest",
+    )
   })
 }

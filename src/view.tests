@@ -17,12 +17,12 @@ fn Player.new(seed: Int = 1) -> Player {
   player
 }
 
-fn Player.look(edit self) -> Text {
+fn Player.frame(edit self) -> Frame {
   edit game = @game
-  @session
-    .render((edit provider) => with ui.View = edit provider { show(edit game, Keeping {}) })
-    .text()
+  @session.render((edit provider) => with ui.View = edit provider { show(edit game, Keeping {}) })
 }
+
+fn Player.look(edit self) -> Text { @frame().text() }
 
 fn Player.press(edit self, keys: Str) -> Text {
   @session.send_keys(keys, uses_alt: false)
@@ -112,6 +112,30 @@ test "the game waits while the terminal is too small to show it" {
   expect player.game.round.now == start
   _ = player.press("q")
   expect player.session.has_quit()
+}
+
+test "a larger terminal has the same screen in its middle, and a smaller one only says Paused" {
+  var player = Player()
+  margin = " ".repeat(10)
+  moved = player.look().lines().map(line => "{(margin + line).trim_end()}")
+  player.session.resize((100, 30))
+  expect player.look().trim_end() == "\n\n\n" + moved.join("\n")
+  player.session.resize((79, 24))
+  expect player.look().trim_end() == "Paused. The game needs 80 columns and 24 rows. Q quits."
+}
+
+test "someone who has left the map is offered dimmed, and can still be named" {
+  var player = Player()
+  _ = player.film(50)
+  _ = player.press(" ba\r")
+  player.wait(110)
+  _ = player.press(" ")
+  offered = player.frame().runs()[22]
+  expect offered.any(run => run.text.contains("B ") and run.style == Style { dim: true })
+  expect offered.any(run => run.text == "D " and run.style == sprites.name_style(3))
+  expect lines_of(player.press("b"))[22]
+    .starts_with("B, the car turning left, should have waited for?")
+  expect player.press("a").contains("Already counted")
 }
 
 const question = "Quit the lesson? Y quits. Any other key goes back."

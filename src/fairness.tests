@@ -88,9 +88,9 @@ test "a scene isn't fair if someone steps out on WAIT just as a driver goes over
   expect is_fair(played) == is_expected
 }
 
-// Whether the sign beside this approach reads GO or WALK. The map is drawn below a heading.
+// Whether the sign beside this approach reads GO or WALK.
 fn is_shown_green(place: Junction, user: User, approach: Approach, tick: Int) -> Bool {
-  signs = Glance("\n" + scenery.draw(place, tick).text()).signs_for(user.route, approach.line)
+  signs = Glance.of_map(scenery.draw(place, tick).text()).signs_for(user.route, approach.line)
   signs == ["GO"] or signs == ["WALK"]
 }
 

@@ -3,17 +3,22 @@
 import ./grid { Tile }
 import ./junction { Line, Route }
 
-// The characters of an 80 by 24 screen. The map is at its left, below the heading.
+// The characters on the map, a row at a time.
 pub type Glance { rows: List<List<Char>> }
 
-pub fn Glance.new(screen: Str) -> Glance {
-  Glance { rows: screen.lines().map(line => line.pad_end(80).char_list()) }
+// On an 80 by 24 screen, the map is at the left, below the heading.
+pub fn Glance.of_screen(screen: Str) -> Glance { Glance.of_rows(screen.lines()[1..]) }
+
+pub fn Glance.of_map(map: Str) -> Glance { Glance.of_rows(map.lines()) }
+
+fn Glance.of_rows(rows: [Str]) -> Glance {
+  Glance { rows: rows.map(row => row.pad_end(80).char_list()) }
 }
 
 // The two characters on a tile, or none if it's off the map.
 pub fn Glance.at(self, tile: Tile) -> Text? {
   if tile.x.abs() > 12 or tile.y.abs() > 10 { return none }
-  (row, column) = (@rows[tile.y + 11], 2 * (tile.x + 12))
+  (row, column) = (@rows[tile.y + 10], 2 * (tile.x + 12))
   "{row[column]}{row[column + 1]}"
 }
 

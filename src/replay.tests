@@ -53,7 +53,7 @@ fn paths_at(place: Junction, own: Route, other: Route) -> Glance {
   users = [samples.passing(:car, own, 1000), samples.passing(:car, other, 1000)]
   var current = Round.new(Scene { junction: place, users })
   verdict = current.call(Pair { accused: 0, other: 1 })
-  Glance("\n" + draw(current, verdict, Shot { tick: 0, traced: 99, is_deciding: false }).text())
+  Glance.of_map(draw(current, verdict, Shot { tick: 0, traced: 99, is_deciding: false }).text())
 }
 
 test "beyond where any two paths meet, both are drawn on each tile that they share" {

@@ -45,7 +45,7 @@ test "the dots are just where the referee starts to count someone as close" {
 test "the main road has a line where it waits to turn, which isn't like a give-way line" {
   place = each(Junction.all)
   drawn = draw(place, 0)
-  seen = Glance("\n" + drawn.text())
+  seen = Glance.of_map(drawn.text())
   expect drawn.text().count("¦") == if place.rules().has(:give_way) { 2 } else { 0 }
   for route in place.routes().filter(route => route.turn != :ahead) {
     for line in route.lines {
@@ -58,7 +58,7 @@ test "the roundabout's arrows go clockwise, and are the brightest white" {
   var frame = tui.Frame.new((picture.columns, picture.rows))
   draw(:roundabout, 0).copy_to(edit frame, 0, 0)
   (x, y, arrow) = each((0, -3, "»»"), (3, 0, "vv"), (0, 3, "««"), (-3, 0, "^^"))
-  expect Glance("\n" + frame.text()).at(Tile { x, y }) == arrow
+  expect Glance.of_map(frame.text()).at(Tile { x, y }) == arrow
   expect frame.runs().any(
     row => row.any(
       run => run.text == arrow and run.style.color == :numbered(231) and run.style.bold

@@ -328,7 +328,7 @@ test "the report has room for every rule to have been missed" {
 fn expect_legible(shown: Text, empty: Glance, played: Scene, violation: Violation, tick: Int) {
   (offender, victim) = (played.users[violation.offender], played.users[violation.victim])
   place = meeting.between(offender.route, victim.route) else panic("a violation has no place")
-  seen = Glance(shown)
+  seen = Glance.of_screen(shown)
   expect shown.contains("{violation.rule.title}. ")
 
   // Who they are, where they are, and where they're going.
@@ -368,7 +368,7 @@ fn expect_legible(shown: Text, empty: Glance, played: Scene, violation: Violatio
 // it.
 fn read_every_violation(edit game: App) {
   while game.stage is :briefing {
-    empty = Glance(screen(game).text())
+    empty = Glance.of_screen(screen(game).text())
     violations = referee.violations(game.round.scene)
     game.carry_on()
     while game.stage is :watching {

@@ -4,20 +4,14 @@
 // briefing, and then quits. Meanwhile a second game is refused its record, and afterwards a third
 // finds the miss there.
 import exec
-import net
 import settings
 import tasks
 import extra/tui
 
-// Plays the program's output on `screen`, which is a terminal emulator, until that shows `text`.
-fn wait_for(terminal: net.Conn, edit screen: tui.Pane, text: Str) {
-  while not screen.frame(0).text().contains(text) {
-    output = tasks.limit_waits(10s, () => terminal.next()) catch _ { none }
-    _ = screen.push(output else panic("it didn't show {text}, but {screen.frame(0).text()}"))
-  }
-}
+// `screen` is a terminal emulator, which has all that's been read from the game.
+type Game { child: exec.Child, screen: tui.Pane }
 
-fn start_game() -> exec.Child {
+fn Game.start() -> Game {
   program = settings.text("PROGRAM") else panic("PROGRAM isn't set")
   options = exec.Start {
     input: :terminal,
@@ -29,40 +23,59 @@ fn start_game() -> exec.Child {
   }
 
   :started(child) = exec.start("{program} --record ann", options) else panic("it didn't start")
-  child
+  Game { child, screen: tui.Pane.new(80, 24, 0) }
 }
 
-fn expect_at_start(text: Str) {
-  child = start_game()
-  terminal = Exec.stream(child, :input) else panic("it has no terminal")
-  var screen = tui.Pane.new(80, 24, 0)
-  wait_for(terminal, edit screen, text)
+fn Game.type_keys(self, keys: Str) {
+  terminal = Exec.stream(@child, :input) else panic("it has no terminal")
+  terminal.add(keys.bytes)
+}
+
+// Returns none once the game has ended.
+fn Game.next_output(self) -> List<u8>? {
+  terminal = Exec.stream(@child, :input) else panic("it has no terminal")
+  tasks.limit_waits(10s, () => terminal.next())
+}
+
+fn Game.wait_for(edit self, text: Str) {
+  while not @screen.frame(0).text().contains(text) {
+    output = @next_output() catch _ { none }
+    _ = @screen.push(output else panic("it didn't show {text}, but {@screen.frame(0).text()}"))
+  }
+}
+
+// Types the keys, and waits for the screen to show the text.
+fn Game.press(edit self, keys: Str, expected: Str) {
+  @type_keys(keys)
+  @wait_for(expected)
+}
+
+fn Game.expect_exit(take self, code: Int) {
+  // Read to the end, since it can't end while the terminal's buffer is full.
+  while @next_output() is not none {}
+  if exec.wait_for_end(@child) != :exited(code) { panic("it didn't exit with {code}") }
 }
 
 fn main() {
-  child = start_game()
-  terminal = Exec.stream(child, :input) else panic("it has no terminal")
-  var screen = tui.Pane.new(80, 24, 0)
-  wait_for(terminal, edit screen, "WHO SHOULD HAVE WAITED")
-  terminal.add("\r".bytes)
-  wait_for(terminal, edit screen, "THE RULES HERE")
-  terminal.add("\r ".bytes)
-  wait_for(terminal, edit screen, "Who should have waited?")
-  terminal.add("\x1b".bytes)
-  for text in ["Watch for anyone", "You missed one", "should have waited for", "should wait."] {
-    wait_for(terminal, edit screen, text)
-  }
+  var first = Game.start()
+  first.wait_for("WHO SHOULD HAVE WAITED")
+  first.press("\r", "THE RULES HERE")
+  first.press("\r ", "Who should have waited?")
+  first.press("\x1b", "Watch for anyone")
+  for text in ["You missed one", "should have waited for", "should wait."] { first.wait_for(text) }
+  first.press("r", "Read the rules")
+  first.wait_for("Missed 1")
 
-  terminal.add("r".bytes)
-  for text in ["Read the rules", "Missed 1"] { wait_for(terminal, edit screen, text) }
+  var second = Game.start()
+  second.wait_for("in use by another game")
+  second.expect_exit(1)
 
-  expect_at_start("in use by another game")
-  terminal.add("q".bytes)
-  wait_for(terminal, edit screen, "Quit the lesson?")
-  terminal.add("y".bytes)
+  first.press("q", "Quit the lesson?")
+  first.type_keys("y")
+  first.expect_exit(0)
 
-  // Read to the end, since it can't end while the terminal's buffer is full.
-  while tasks.limit_waits(10s, () => terminal.next()) is not none {}
-  if not exec.wait_for_end(child) is :exited(0) { panic("it didn't end cleanly") }
-  expect_at_start("Owed: Give way")
+  var third = Game.start()
+  third.wait_for("Owed: Give way")
+  third.type_keys("q")
+  third.expect_exit(0)
 }

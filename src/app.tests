@@ -1,4 +1,5 @@
 import crc
+import ./histories { missed, record_of }
 import ./junction { Junction }
 import ./referee { Violation }
 import ./scene { Scene }
@@ -83,23 +84,18 @@ fn resumed(kept: Record, seed: Int = 7) -> App {
   app
 }
 
-fn lights_and_zebra_owed() -> Record {
-  var kept = Record.new()
-  kept.add(:missed(:lights), :traffic_lights)
-  kept.add(:missed(:zebra), :zebra)
-  kept
-}
+const lights_and_zebra_owed =
+  record_of([missed(:lights, at: :traffic_lights), missed(:zebra, at: :zebra)])
 
-test "a seed gives the same ten scenes whatever the record holds" (seed: Int, missed: List<Rule>) {
-  var kept = Record.new()
-  for rule in missed { kept.add(:missed(rule), :crossroads) }
+test "a seed gives the same ten scenes whatever the record holds" (seed: Int, owed: List<Rule>) {
+  kept = record_of(owed.map(rule => missed(rule)))
   var fresh = App.new(seed), returning = App.new(seed, kept)
   is_same = fresh.play_lesson([]) == returning.play_lesson([])
   expect is_same and returning.owed() == []
 }
 
 test "a catch doesn't settle what's owed, and reaching the end of its second chance does" {
-  var app = resumed(lights_and_zebra_owed())
+  var app = resumed(lights_and_zebra_owed)
   violation = app.watch_violation()
   app.call(violation.offender, violation.victim)
   expect app.record.tally(:lights).caught == 1 and app.owed() == [:lights, :zebra]
@@ -110,7 +106,7 @@ test "a catch doesn't settle what's owed, and reaching the end of its second cha
 }
 
 test "a second chance that's missed stays owed, in its place" {
-  var app = resumed(lights_and_zebra_owed())
+  var app = resumed(lights_and_zebra_owed)
   app.watch_scene(is_alert: false)
   expect app.owed() == [:lights, :zebra]
   expect resumed(app.record).round.scene.junction == :traffic_lights
@@ -212,7 +208,7 @@ test "a seed's ten scenes, and a practice's five, are those that it has always h
 test "a seed's second chances are those that it has always had, and come when they always have" {
   var scenes = List<Scene>()
   for seed in 0..10 {
-    var app = resumed(lights_and_zebra_owed(), seed)
+    var app = resumed(lights_and_zebra_owed, seed)
     while app.stage is :briefing {
       scenes.push(app.round.scene)
       app.play_scene(is_alert: app.lesson.scene_number > 6 + seed)
@@ -252,7 +248,7 @@ test "in a practice, another kind of violation that's missed comes back before i
 }
 
 test "watching again doesn't take back a miss in a second chance, or count it twice" {
-  var app = resumed(lights_and_zebra_owed())
+  var app = resumed(lights_and_zebra_owed)
   app.watch_scene(is_alert: false)
   (kept, scene_count) = (copy app.record, app.lesson.scene_count())
   app.watch_again()
@@ -262,7 +258,7 @@ test "watching again doesn't take back a miss in a second chance, or count it tw
 }
 
 test "a second chance that's settled stays so, though it's watched again without a call" {
-  var app = resumed(lights_and_zebra_owed())
+  var app = resumed(lights_and_zebra_owed)
   app.watch_scene(is_alert: true)
   kept = copy app.record
   app.watch_again()
@@ -310,7 +306,7 @@ test "watching again changes no scene that follows, and no result" (
   ignored: List<SceneNumber>,
   ticks: u8,
 ) {
-  var once = resumed(lights_and_zebra_owed(), seed)
+  var once = resumed(lights_and_zebra_owed, seed)
   if each(false, true) {
     once = App.new(seed)
     once.begin_practice(:give_way)
@@ -340,9 +336,7 @@ test "watching again changes no scene that follows, and no result" (
 
 // At the briefing of a new run's second chance for this kind of mistake.
 fn second_chance(rule: Rule, seed: Int, missed_at: Junction = :t_junction) -> App {
-  var kept = Record.new()
-  kept.add(:missed(rule), missed_at)
-  resumed(kept, seed)
+  resumed(record_of([missed(rule, at: missed_at)]), seed)
 }
 
 // The scene's violations, with those of each move together.

@@ -1,25 +1,22 @@
-fn Record.repeat(edit self, outcome: Outcome, times: Int) {
-  for _ in 0..times { @add(outcome, :crossroads) }
-}
+import ./histories { Streak, caught, missed, record_of }
 
 test "only the last ten results decide which rule is the weakest" {
-  var record = Record.new()
-  record.repeat(:missed(:give_way), 5)
-  record.repeat(:caught(:give_way), 10)
-  record.repeat(:caught(:right_turn), 8)
-  record.repeat(:missed(:right_turn), 2)
-  record.repeat(:caught(:roundabout), 1)
-  record.repeat(:missed(:roundabout), 2)
+  record = record_of([
+    missed(:give_way, 5),
+    caught(:give_way, 10),
+    caught(:right_turn, 8),
+    missed(:right_turn, 2),
+    caught(:roundabout, 1),
+    missed(:roundabout, 2),
+  ])
   expect record.tally(:give_way)
     == Tally { caught: 10, missed: 5, recent: List.filled(10, :caught) }
   expect record.weakest() == :roundabout
 }
 
 test "a tie goes to the fewest catches, and then to the first listed" {
-  var record = Record.new()
-  expect record.weakest() == :give_way
-  record.repeat(:caught(:give_way), 1)
-  expect record.weakest() == :right_turn
+  expect Record.new().weakest() == :give_way
+  expect record_of([caught(:give_way)]).weakest() == :right_turn
 }
 
 test "a kind that's missed again keeps its place, and only settling it takes it off" {
@@ -35,8 +32,7 @@ test "a kind that's missed again keeps its place, and only settling it takes it 
 }
 
 test "each rule's tally has all its results, and keeps the last ten" (outcomes: List<Outcome>) {
-  var record = Record.new()
-  for outcome in outcomes { record.repeat(outcome, 3) }
+  record = record_of(outcomes.map(outcome => Streak { outcome, times: 3 }))
   for rule in Rule.all {
     var results = List<Result>()
     for outcome in outcomes {

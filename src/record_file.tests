@@ -1,16 +1,13 @@
 import file_details
 import system { FakeDisk }
+import ./histories { caught, missed, record_of }
 import ./junction { Junction }
 import ./round { Outcome }
 import ./rules { Rule }
 
 with Fs, Disk, FileInfo, FileControl = FakeDisk.new()
 
-fn catches(count: Int) -> Record {
-  var record = Record.new()
-  for _ in 0..count { record.add(:caught(:zebra), :zebra) }
-  record
-}
+fn catches(count: Int) -> Record { record_of([caught(:zebra, count)]) }
 
 // What the next game finds, once this one has been killed.
 fn reopened() -> Record {
@@ -32,11 +29,7 @@ test "a missing file begins a record, and what's saved is there next time" (
 }
 
 test "the largest record fits in a copy" {
-  var record = Record.new()
-  for rule in Rule.all {
-    for _ in 0..10 { record.add(:missed(rule), :traffic_lights) }
-  }
-
+  record = record_of(Rule.all.map(rule => missed(rule, 10, at: :traffic_lights)))
   longest_counts = 2 * Rule.all.size * "{Int.max_value()}".size
   expect json.encode(record).size + longest_counts < copy_size - checksum_size
 }

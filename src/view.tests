@@ -1,10 +1,9 @@
 // A Session runs the view with no terminal.
+import ./histories { Streak, caught, missed, record_of }
 import ./junction { Junction }
 import ./meeting
 import ./onlooker { Glance }
-import ./record { Record }
 import ./referee { Violation }
-import ./round { Outcome }
 import ./samples
 import ./scene { Scene }
 
@@ -51,7 +50,7 @@ fn keys_for(accused: Int, other: Int) -> Text {
 test "the welcome page says that someone who's standing still can be close, and it fits" {
   shown = screen(App.new(1)).text()
   expect shown.contains("isn't yet past,") and shown.contains("whether they're moving or not.")
-  fullest = Player.returning(Rule.all.map(rule => (Outcome.missed(rule), 1))).game.record
+  fullest = Player.returning(Rule.all.map(rule => missed(rule))).game.record
   page = pages.welcome(fullest, each(Keeping {}, Keeping { file: "records/".repeat(30) }))
   expect panel.wrapped(page, columns - 2 * page_margin).size <= rows - 4
 }
@@ -405,27 +404,22 @@ test "it can be read in a practice too" (seed: Int, rule: Rule) {
   expect game.stage is :finished and game.lesson.scene_number == 5
 }
 
-// A player at the welcome page, who has had each of these outcomes so many times.
-fn Player.returning(history: [(Outcome, Int)], seed: Int = 1) -> Player {
-  var kept = Record.new()
-  for (outcome, times) in history {
-    for _ in 0..times { kept.add(outcome, :crossroads) }
-  }
-
-  Player { game: App.new(seed, kept), session: ui.Session.new((80, 24)) }
+// A player at the welcome page, who has had these results before.
+fn Player.returning(history: [Streak], seed: Int = 1) -> Player {
+  Player { game: App.new(seed, record_of(history)), session: ui.Session.new((80, 24)) }
 }
 
 // The screen's lines, with a single space between words.
 fn lines_of(shown: Str) -> List<Text> { shown.lines().map(line => line.words().list().join(" ")) }
 
-const mixed_history: List<(Outcome, Int)> = [
-  (:missed(:give_way), 5),
-  (:caught(:give_way), 10),
-  (:caught(:right_turn), 8),
-  (:missed(:right_turn), 2),
-  (:caught(:roundabout), 1),
-  (:missed(:roundabout), 2),
-  (:caught(:lights), 3),
+const mixed_history: List<Streak> = [
+  missed(:give_way, 5),
+  caught(:give_way, 10),
+  caught(:right_turn, 8),
+  missed(:right_turn, 2),
+  caught(:roundabout),
+  missed(:roundabout, 2),
+  caught(:lights, 3),
 ]
 
 test "the progress page numbers the rules, and marks what's owed and the weakest" {
@@ -483,7 +477,7 @@ test "however long a practice goes on, its heading has room for the junction and
 
 // Zebra and Roundabout are owed, and the player has pressed P and 4.
 fn Player.practising_roundabouts() -> Player {
-  var player = Player.returning([(:missed(:zebra), 1), (:missed(:roundabout), 1)])
+  var player = Player.returning([missed(:zebra), missed(:roundabout)])
   _ = player.press("p4")
   player
 }
@@ -519,7 +513,7 @@ test "a miss in a practice comes back in it, and settles what was owed of that k
 test "the welcome page says how long the record lasts, and what's owed" {
   new = screen(App.new(1)).text()
   expect new.contains("Your record lasts for this run only.") and new.contains("Nothing is owed.")
-  game = Player.returning([(:missed(:lights), 1), (:missed(:zebra), 1)]).game
+  game = Player.returning([missed(:lights), missed(:zebra)]).game
   shown = screen(game, Keeping { file: "ann" }).text()
   expect shown.contains("Your record is kept in ann") and shown.contains("Owed: Lights, Zebra.")
 }
@@ -647,7 +641,7 @@ test "a scene that's watched again from its end is the same at each moment, and 
 }
 
 test "a second chance that's started again is still one, and is owed until its end" {
-  var player = Player.returning([(:missed(:zebra), 1)])
+  var player = Player.returning([missed(:zebra)])
   shown = player.press("\r\rr")
   expect shown.contains("Scene 1 of 11") and shown.contains("Second chance")
   if each(true, false) {

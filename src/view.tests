@@ -1,51 +1,11 @@
-// A Session runs the view with no terminal.
-import ./histories { Streak, caught, missed, record_of }
+import ./histories { missed }
 import ./junction { Junction }
 import ./meeting
 import ./onlooker { Glance }
+import ./player { Player, Point, keys_except, keys_for, lines_of, mixed_history, question }
 import ./referee { Violation }
 import ./samples
 import ./scene { Scene }
-
-type Player { game: App, session: ui.Session }
-
-// A player who has got as far as the first junction.
-fn Player.new(seed: Int = 1) -> Player {
-  var player = Player { game: App.new(seed), session: ui.Session.new((80, 24)) }
-  _ = player.press("\r")
-  player
-}
-
-fn Player.frame(edit self) -> Frame {
-  edit game = @game
-  @session.render((edit provider) => with ui.View = edit provider { show(edit game, Keeping {}) })
-}
-
-fn Player.look(edit self) -> Text { @frame().text() }
-
-fn Player.press(edit self, keys: Str) -> Text {
-  @session.send_keys(keys, uses_alt: false)
-  @look()
-}
-
-fn Player.wait(edit self, ticks: Int) {
-  for _ in 0..ticks {
-    @session.advance(100ms)
-    _ = @look()
-  }
-}
-
-// Starts the scene, and watches until a second after its first violation.
-fn Player.watch_violation(edit self) -> Violation {
-  violation = referee.violations(@game.round.scene)[0]
-  _ = @press("\r")
-  while @game.round.now < violation.moment + 10 { @game.tick() }
-  violation
-}
-
-fn keys_for(accused: Int, other: Int) -> Text {
-  "{scene.letter(accused).lower_ascii()}{scene.letter(other)}"
-}
 
 test "the welcome page says that someone who's standing still can be close, and it fits" {
   shown = screen(App.new(1)).text()
@@ -137,8 +97,6 @@ test "someone who has left the map is offered dimmed, and can still be named" {
   expect player.press("a").contains("Already counted")
 }
 
-const question = "Quit the lesson? Y quits. Any other key goes back."
-
 test "a slip onto Q while naming asks first, and the next letter only goes back" {
   var player = Player()
   violation = player.watch_violation()
@@ -165,38 +123,15 @@ test "the time to call doesn't run out while the question is up" {
   expect shown.contains("Caught 1  Missed 0  Wrong 0")
 }
 
-// Plays a scene to its end, by the keys. An alert player calls each violation half a second late.
-fn Player.play_scene(edit self, is_alert: Bool) -> Text {
-  _ = @press("\r")
-  violations = referee.violations(@game.round.scene)
-  while @game.stage is not :scene_over {
-    @game.tick()
-    if @game.stage is :reviewing(_, _) {
-      _ = @press("\r")
-      continue
-    }
-
-    for violation in violations {
-      if is_alert and @game.round.now == violation.moment + 5 {
-        _ = @press(" {keys_for(violation.offender, violation.victim)}\r")
-      }
-    }
-  }
-
-  ending = @look()
-  ending + @press("\r")
-}
-
 test "a player who calls everything finishes in ten scenes, and can start again" {
-  var player = Player(each(1, 2)), shown = ""
-  for _ in 0..10 { shown = player.play_scene(is_alert: true) }
+  var player = Player.at_report(each(1, 2))
+  shown = player.look()
   expect shown.contains("You didn't miss a thing.") and shown.contains("Wrong calls: 0")
   expect player.press("n\r").contains("Caught 0") and player.game.lesson.scene_number == 1
 }
 
 test "Enter leaves the report as it is, and N starts another lesson" {
-  var player = Player()
-  for _ in 0..10 { _ = player.play_scene(is_alert: true) }
+  var player = Player.at_report()
   report = player.look()
   expect report.contains("HOW YOU DID") and player.press("\r\r") == report
   expect report.contains("N take another lesson") and not report.contains("Enter")
@@ -204,17 +139,8 @@ test "Enter leaves the report as it is, and N starts another lesson" {
   expect player.game.lesson.outcomes == [] and player.game.lesson.scene_number == 1
 }
 
-// What a terminal sends for each key of ASCII, and for some others, apart from those `left_out`.
-fn keys_except(left_out: Str) -> List<Text> {
-  others: List<Text> = ["é", "\x1b[A", "\x1b[Z", "\x1b[3~", "\x1b[1;5C", "\x1bOP"]
-  (List.filled_by(128, code => "{Char(u8(code))}") + others).filter(
-    key => not left_out.contains(key)
-  )
-}
-
 test "only N, P, Q and Ctrl-C leave the report" {
-  var player = Player()
-  for _ in 0..10 { _ = player.play_scene(is_alert: true) }
+  var player = Player.at_report()
   report = player.look()
   for key in keys_except("nNpPqQ\x03") {
     is_kept = player.press(key) == report and not player.session.has_quit()
@@ -222,38 +148,14 @@ test "only N, P, Q and Ctrl-C leave the report" {
   }
 }
 
-// Presses Q, lets some ticks go by, and presses another key. Returns whether the question was
-// asked, and all is then as it was.
-fn Player.slip(edit self, ticks: Int, key: Str) -> Bool {
-  (shown, before) = (@look(), copy @game)
-  asked = @press("q")
-  @wait(ticks)
-  asked.contains(question)
-    and @look() == asked
-    and @press(key) == shown
-    and not @session.has_quit()
-    and (@game.stage, @game.round, @game.lesson) == (before.stage, before.round, before.lesson)
-}
-
-// A player at the briefing, watching, naming either one, in a replay, or at the end of the scene.
-fn Player.after_steps(steps: Int) -> Player {
-  var player = Player()
-  if steps == 0 { return player }
-  violation = player.watch_violation()
-  keys = " {keys_for(violation.offender, violation.victim)}\r"
-  _ = player.press(keys[..steps - 1])
-  while steps == 5 and player.game.stage is :watching { player.game.tick() }
-  player
-}
-
 test "at each stage of a scene, no one key quits, and any key but Y goes back from the question" {
-  steps = each(0..=5)
-  var player = Player.after_steps(steps)
-  expect (player.game.stage is :scene_over) == (steps == 5)
+  point = each(Point.all)
+  var player = Player.at(point)
+  expect (player.game.stage is :scene_over) == (point is :scene_over)
   for key in keys_except("yY\x03") { expect (key, player.slip(2, key)) == (key, true) }
 
   for key in keys_except("\x03") {
-    var other = Player { game: player.game, session: ui.Session.new((80, 24)) }
+    var other = Player.of(player.game)
     _ = other.press(key)
     expect (key, other.session.has_quit()) == (key, false)
   }
@@ -276,8 +178,7 @@ test "being asked and going back changes nothing, whatever came before" (
 }
 
 test "Q quits at once on the welcome page and at the report" {
-  var player = Player()
-  for _ in 0..10 { _ = player.play_scene(is_alert: true) }
+  var player = Player.at_report()
   expect player.press(each("", "n")).contains("Q quit") and not player.game.stage.is_in_lesson()
   _ = player.press(each("q", "Q"))
   expect player.session.has_quit()
@@ -404,24 +305,6 @@ test "it can be read in a practice too" (seed: Int, rule: Rule) {
   expect game.stage is :finished and game.lesson.scene_number == 5
 }
 
-// A player at the welcome page, who has had these results before.
-fn Player.returning(history: [Streak], seed: Int = 1) -> Player {
-  Player { game: App.new(seed, record_of(history)), session: ui.Session.new((80, 24)) }
-}
-
-// The screen's lines, with a single space between words.
-fn lines_of(shown: Str) -> List<Text> { shown.lines().map(line => line.words().list().join(" ")) }
-
-const mixed_history: List<Streak> = [
-  missed(:give_way, 5),
-  caught(:give_way, 10),
-  caught(:right_turn, 8),
-  missed(:right_turn, 2),
-  caught(:roundabout),
-  missed(:roundabout, 2),
-  caught(:lights, 3),
-]
-
 test "the progress page numbers the rules, and marks what's owed and the weakest" {
   var player = Player.returning(mixed_history)
   expect lines_of(player.press(each("p", "P")))[5..11] == [
@@ -435,8 +318,7 @@ test "the progress page numbers the rules, and marks what's owed and the weakest
 }
 
 test "Esc goes back from the progress page to the report or the welcome page, and Q quits at once" {
-  var player = Player()
-  for _ in 0..10 { _ = player.play_scene(is_alert: true) }
+  var player = Player.at_report()
   page = player.press(each("", "n"))
   expect player.press("p").contains("YOUR PROGRESS") and player.press("\x1b") == page
   _ = player.press("pq")
@@ -444,7 +326,7 @@ test "Esc goes back from the progress page to the report or the welcome page, an
 }
 
 test "P doesn't open the progress page during a scene" {
-  var player = Player.after_steps(each(0..=5))
+  var player = Player.at(each(Point.all))
   expect not player.press("p").contains("YOUR PROGRESS")
 }
 
@@ -519,8 +401,7 @@ test "the welcome page says how long the record lasts, and what's owed" {
 }
 
 test "every screen can say Not saved, without hiding anything" {
-  var games = List.filled_by(6, steps => Player.after_steps(steps).game), player = Player()
-  for _ in 0..10 { _ = player.play_scene(is_alert: true) }
+  var games = Point.all.map(point => Player.at(point).game), player = Player.at_report()
   for keys in ["", "p", "\x1bn", "\rq"] {
     _ = player.press(keys)
     games.push(player.game)
@@ -567,18 +448,6 @@ test "the rules beside each junction say cross or join, with the whole legend un
   }
 
   expect places.size == 7
-}
-
-// Starts the scene, and returns the screen at each moment until the traffic stops, or for so many
-// ticks.
-fn Player.film(edit self, ticks: Int = Int.max_value()) -> List<Text> {
-  var screens: List<Text> = [@press("\r")]
-  while @game.stage is :watching and screens.size <= ticks {
-    @wait(1)
-    screens.push(@look())
-  }
-
-  screens
 }
 
 test "R brings back the briefing, and then the same mistake, and the same scenes follow" {
@@ -671,8 +540,7 @@ test "R works again and again in a practice, and at the question it only goes ba
 }
 
 test "R does nothing at a briefing, a report, or the welcome or progress page" {
-  var player = Player()
-  for _ in 0..10 { _ = player.play_scene(is_alert: true) }
+  var player = Player.at_report()
   for keys in ["", "p", "\x1bn", "p", "\x1b\r"] {
     page = player.press(keys)
     expect player.press("rR") == page and not page.contains("watch again")
@@ -690,9 +558,10 @@ test "R does nothing while the terminal is too small" {
 }
 
 test "the keys at the foot offer R just where it works, beside Not saved" {
-  steps = each(0..=5)
-  foot = screen(Player.after_steps(steps).game, Keeping { is_saved: false }).text().lines()[23]
-  expect foot.contains("R watch again") == (steps is 1 | 4 | 5) and foot.contains("Not saved")
+  point = each(Point.all)
+  foot = screen(Player.at(point).game, Keeping { is_saved: false }).text().lines()[23]
+  expect foot.contains("R watch again") == (point is :watching | :replay | :scene_over)
+    and foot.contains("Not saved")
 }
 
 test "a violation that was caught or missed is already counted when it's watched again" {

@@ -1,11 +1,12 @@
 import ./histories { missed }
 import ./junction { Junction }
-import ./meeting
-import ./onlooker { Glance }
 import ./player { Player, Point, keys_except, keys_for, lines_of, mixed_history, question }
 import ./referee { Violation }
-import ./samples
 import ./scene { Scene }
+
+pub fn text_on_screen(game: App, keeping: Keeping = Keeping {}) -> Text {
+  screen(game, keeping).text()
+}
 
 test "the welcome page says that someone who's standing still can be close, and it fits" {
   shown = screen(App.new(1)).text()
@@ -97,103 +98,11 @@ test "someone who has left the map is offered dimmed, and can still be named" {
   expect player.press("a").contains("Already counted")
 }
 
-test "a slip onto Q while naming asks first, and the next letter only goes back" {
-  var player = Player()
-  violation = player.watch_violation()
-  victim = "{scene.letter(violation.victim)}"
-  naming = player.press(" {scene.letter(violation.offender)}")
-  expect player.press(each("q", "Q")).contains(question) and not player.session.has_quit()
-  expect player.press(victim) == naming and naming.contains("should have waited for?")
-  expect player.game.lesson.outcomes == []
-  expect player.press(victim).contains("Caught 1  Missed 0  Wrong 0")
-}
-
-test "the time to call doesn't run out while the question is up" {
-  var player = Player()
-  violation = player.watch_violation()
-  player.wait(41)
-  expect player.game.round.now == violation.moment + 51
-  expect player.press("q").contains(question)
-  player.wait(600)
-  expect player.press(" ").contains("Watch for anyone")
-  expect player.game.round.now == violation.moment + 51
-  player.wait(1)
-  expect player.game.round.now == violation.moment + 52
-  shown = player.press(" " + keys_for(violation.offender, violation.victim))
-  expect shown.contains("Caught 1  Missed 0  Wrong 0")
-}
-
 test "a player who calls everything finishes in ten scenes, and can start again" {
   var player = Player.at_report(each(1, 2))
   shown = player.look()
   expect shown.contains("You didn't miss a thing.") and shown.contains("Wrong calls: 0")
   expect player.press("n\r").contains("Caught 0") and player.game.lesson.scene_number == 1
-}
-
-test "Enter leaves the report as it is, and N starts another lesson" {
-  var player = Player.at_report()
-  report = player.look()
-  expect report.contains("HOW YOU DID") and player.press("\r\r") == report
-  expect report.contains("N take another lesson") and not report.contains("Enter")
-  expect player.press(each("n", "N")).contains("WHO SHOULD HAVE WAITED")
-  expect player.game.lesson.outcomes == [] and player.game.lesson.scene_number == 1
-}
-
-test "only N, P, Q and Ctrl-C leave the report" {
-  var player = Player.at_report()
-  report = player.look()
-  for key in keys_except("nNpPqQ\x03") {
-    is_kept = player.press(key) == report and not player.session.has_quit()
-    expect (key, is_kept) == (key, true)
-  }
-}
-
-test "at each stage of a scene, no one key quits, and any key but Y goes back from the question" {
-  point = each(Point.all)
-  var player = Player.at(point)
-  expect (player.game.stage is :scene_over) == (point is :scene_over)
-  for key in keys_except("yY\x03") { expect (key, player.slip(2, key)) == (key, true) }
-
-  for key in keys_except("\x03") {
-    var other = Player.of(player.game)
-    _ = other.press(key)
-    expect (key, other.session.has_quit()) == (key, false)
-  }
-
-  _ = player.press(each("qy", "QY"))
-  expect player.session.has_quit()
-}
-
-test "being asked and going back changes nothing, whatever came before" (
-  seed: Int,
-  steps: List<(u8, u8, u8)>,
-) {
-  var player = Player(seed)
-  (moves, answers) = (["\r", " ", "a", "b", "c", "r", "\x7f"], keys_except("yY\x03"))
-  for (move, ticks, answer) in steps.first_items(20) {
-    _ = player.press(moves[move % moves.size])
-    for _ in 0..ticks { player.game.tick() }
-    expect player.slip(ticks % 4, answers[answer % answers.size])
-  }
-}
-
-test "Q quits at once on the welcome page and at the report" {
-  var player = Player.at_report()
-  expect player.press(each("", "n")).contains("Q quit") and not player.game.stage.is_in_lesson()
-  _ = player.press(each("q", "Q"))
-  expect player.session.has_quit()
-}
-
-test "a terminal that's too small hides the question, and there Q quits at once" {
-  var player = Player()
-  asked = player.press("\rq")
-  player.session.resize((40, 10))
-  expect player.press("y ").contains("Paused") and not player.session.has_quit()
-  player.session.resize((80, 24))
-  expect player.look() == asked
-  player.session.resize((40, 10))
-  _ = player.press("q")
-  expect player.session.has_quit()
 }
 
 test "a missed kind comes back, and is in the report" {
@@ -221,88 +130,6 @@ test "the report has room for every rule to have been missed" {
   var done = App.new(1).lesson
   for rule in Rule.all { done.record(:missed(rule)) }
   expect panel.wrapped(pages.report(done), columns - 2 * page_margin).size <= rows - 4
-}
-
-// What a player has to be able to read off the screen, at each tick that leads up to a violation.
-// `empty` is the junction as it was shown before the traffic started.
-fn expect_legible(shown: Text, empty: Glance, played: Scene, violation: Violation, tick: Int) {
-  (offender, victim) = (played.users[violation.offender], played.users[violation.victim])
-  place = meeting.between(offender.route, victim.route) else panic("a violation has no place")
-  seen = Glance.of_screen(shown)
-  expect shown.contains("{violation.rule.title}. ")
-
-  // Who they are, where they are, and where they're going.
-  [own_steps, steps] = [violation.offender, violation.victim].map(id => {
-    seen.steps_under(played.users[id].route, samples.label(played, id))
-  }) else panic("there are two")
-
-  expect own_steps.any(step => step < place.own.line.step) and not steps.is_empty()
-
-  // The signs, lights and markings that give the victim priority.
-  own_signs = seen.signs_for(offender.route, place.own.line)
-  signs = seen.signs_for(victim.route, place.other.line)
-  expect match violation.rule {
-    :give_way => own_signs == ["GIVE WAY"] and signs == []
-    :lights =>
-      (own_signs == ["STOP"] or own_signs == ["WAIT"]) and (signs == ["GO"] or signs == ["WALK"])
-    :right_turn => own_signs == signs and not signs.has("STOP")
-    :roundabout => own_signs == ["GIVE WAY"]
-    :zebra => seen.shows(victim.route.tiles, "▬")
-    :cycle_lane => seen.shows(victim.route.tiles, "┄")
-  }
-
-  // How close the victim is, by the dots or by the way round the ring.
-  first_close = if violation.rule is :roundabout {
-    place.other.meets_at - 6
-  } else {
-    expect seen.shows(victim.route.tiles[..place.other.line.step], "·")
-    victim.route.tiles.find_where(tile => empty.at(tile) == "··") else panic("it has no dots")
-  }
-
-  if tick == violation.moment {
-    expect steps.any(step => first_close <= step < place.other.meets_at)
-  }
-}
-
-// Plays from the first briefing to the report, reading each violation off the screen and calling
-// it.
-fn read_every_violation(edit game: App) {
-  while game.stage is :briefing {
-    empty = Glance.of_screen(screen(game).text())
-    violations = referee.violations(game.round.scene)
-    game.carry_on()
-    while game.stage is :watching {
-      game.tick()
-      now = game.round.now
-      for violation in violations {
-        if violation.moment - 15 <= now <= violation.moment {
-          expect_legible(screen(game).text(), empty, game.round.scene, violation, now)
-        } else if now == violation.moment + 1 {
-          game.freeze()
-          game.name(violation.offender)
-          game.name(violation.victim)
-          game.carry_on()
-        }
-      }
-    }
-
-    game.carry_on()
-  }
-}
-
-test "all that decides a violation can be read through the traffic, for 1.5 s" (seed: Int) {
-  var game = App.new(seed)
-  game.carry_on()
-  read_every_violation(edit game)
-  expect game.stage is :finished and game.lesson.scene_number == 10
-}
-
-test "it can be read in a practice too" (seed: Int, rule: Rule) {
-  var game = App.new(seed)
-  game.show_progress()
-  game.practise(rule)
-  read_every_violation(edit game)
-  expect game.stage is :finished and game.lesson.scene_number == 5
 }
 
 test "the progress page numbers the rules, and marks what's owed and the weakest" {

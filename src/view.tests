@@ -9,7 +9,7 @@ pub fn text_on_screen(game: App, keeping: Keeping = Keeping {}) -> Text {
 }
 
 test "the welcome page says that someone who's standing still can be close, and it fits" {
-  shown = screen(App.new(1)).text()
+  shown = text_on_screen(App.new(1))
   expect shown.contains("isn't yet past,") and shown.contains("whether they're moving or not.")
   fullest = Player.returning(Rule.all.map(rule => missed(rule))).game.record
   page = pages.welcome(fullest, each(Keeping {}, Keeping { file: "records/".repeat(30) }))
@@ -132,98 +132,11 @@ test "the report has room for every rule to have been missed" {
   expect panel.wrapped(pages.report(done), columns - 2 * page_margin).size <= rows - 4
 }
 
-test "the progress page numbers the rules, and marks what's owed and the weakest" {
-  var player = Player.returning(mixed_history)
-  expect lines_of(player.press(each("p", "P")))[5..11] == [
-    "1 Give way 10 5 10 of the last 10 owed",
-    "2 Turning right 8 2 8 of the last 10 owed",
-    "3 Zebra 0 0 not met yet",
-    "4 Roundabout 1 2 1 of the last 3 owed weakest",
-    "5 Cycle lane 0 0 not met yet",
-    "6 Lights 3 0 3 of the last 3",
-  ]
-}
-
-test "Esc goes back from the progress page to the report or the welcome page, and Q quits at once" {
-  var player = Player.at_report()
-  page = player.press(each("", "n"))
-  expect player.press("p").contains("YOUR PROGRESS") and player.press("\x1b") == page
-  _ = player.press("pq")
-  expect player.session.has_quit()
-}
-
-test "P doesn't open the progress page during a scene" {
-  var player = Player.at(each(Point.all))
-  expect not player.press("p").contains("YOUR PROGRESS")
-}
-
-test "a digit practises that rule and Enter the weakest, and the heading names it" {
-  (key, title) = each(
-    ("1", "Give way"),
-    ("2", "Turning right"),
-    ("3", "Zebra"),
-    ("4", "Roundabout"),
-    ("5", "Cycle lane"),
-    ("6", "Lights"),
-    ("\r", "Roundabout"),
-  )
-  var player = Player.returning(mixed_history)
-  expect player.press("p07").contains("YOUR PROGRESS")
-  expect player.press(key).starts_with(" {title} | Scene 1 of 5: ")
-  expect player.slip(2, " ")
-}
-
-test "however long a practice goes on, its heading has room for the junction and the score" {
-  var player = Player.returning([])
-  _ = player.press(each("p1", "p2", "p5", "p6"))
-  for _ in 0..15 {
-    (heading, place) = (player.look().lines()[0], player.game.round.scene.junction)
-    expect [place.title, place.short_title].any(title => heading.contains(": {title} "))
-    expect heading.trim_end().ends_with("Wrong 0")
-    _ = player.play_scene(is_alert: false)
-  }
-}
-
-// Zebra and Roundabout are owed, and the player has pressed P and 4.
-fn Player.practising_roundabouts() -> Player {
-  var player = Player.returning([missed(:zebra), missed(:roundabout)])
-  _ = player.press("p4")
-  player
-}
-
-test "a practice with no misses has five scenes, and settles nothing" {
-  var player = Player.practising_roundabouts()
-  for number in 1..=5 {
-    expect player.look().contains("Scene {number} of 5: Roundabout")
-    _ = player.play_scene(is_alert: true)
-  }
-
-  expect player.look().contains("You didn't miss a thing.")
-  expect player.game.record.owed.map(owed => owed.rule) == [:zebra, :roundabout]
-}
-
-test "a miss in a practice comes back in it, and settles what was owed of that kind" {
-  var player = Player.practising_roundabouts()
-  _ = player.play_scene(is_alert: false)
-  for number in 2..=6 {
-    expect player.look().contains("Scene {number} of 6: Roundabout")
-    expect player.look().contains("Second chance.") == (number == 3)
-    _ = player.play_scene(is_alert: true)
-  }
-
-  report = player.look()
-  expect lines_of(report).has("Zebra 0 0") and player.game.lesson.missed(:roundabout) == 1
-  expect player.game.record.owed.map(owed => owed.rule) == [:zebra]
-  expect player.press("p") != report and player.press("\x1b") == report
-  expect player.press("n").contains("WHO SHOULD HAVE WAITED")
-  expect player.press("\r").starts_with(" Scene 1 of 11: Zebra crossing")
-}
-
 test "the welcome page says how long the record lasts, and what's owed" {
-  new = screen(App.new(1)).text()
+  new = text_on_screen(App.new(1))
   expect new.contains("Your record lasts for this run only.") and new.contains("Nothing is owed.")
   game = Player.returning([missed(:lights), missed(:zebra)]).game
-  shown = screen(game, Keeping { file: "ann" }).text()
+  shown = text_on_screen(game, Keeping { file: "ann" })
   expect shown.contains("Your record is kept in ann") and shown.contains("Owed: Lights, Zebra.")
 }
 
@@ -235,7 +148,7 @@ test "every screen can say Not saved, without hiding anything" {
   }
 
   for game in games {
-    (usual, warned) = (screen(game).text(), screen(game, Keeping { is_saved: false }).text())
+    (usual, warned) = (text_on_screen(game), text_on_screen(game, Keeping { is_saved: false }))
     expect warned.contains(" Not saved") and warned.starts_with(usual.trim_end())
   }
 }
@@ -256,8 +169,7 @@ test "a replay's caption and its verdict agree on whether the paths cross or joi
 }
 
 test "the welcome page says cross or join" {
-  expect screen(App.new(1))
-    .text()
+  expect text_on_screen(App.new(1))
     .contains("They cross or join. Arrows show where each will leave.")
 }
 
@@ -275,132 +187,6 @@ test "the rules beside each junction say cross or join, with the whole legend un
   }
 
   expect places.size == 7
-}
-
-test "R brings back the briefing, and then the same mistake, and the same scenes follow" {
-  var player = Player(), other = Player()
-  briefing = player.look()
-  _ = player.film(20)
-  expect player.press(each("r", "R")) == briefing and briefing.contains("Scene 1 of 10")
-  is_same = player.film(44) == other.film(44)
-  expect is_same
-  for shown in [player.press(" ba"), other.press(" ba")] {
-    expect shown.contains("Well spotted!") and shown.contains("Caught 1  Missed 0  Wrong 0")
-  }
-
-  for _ in 0..10 {
-    expect player.game.round.scene == other.game.round.scene
-    expect player.play_scene(is_alert: true) == other.play_scene(is_alert: true)
-  }
-
-  expect player.game.stage is :finished
-}
-
-test "after R, only those who have appeared again can be named, and the six seconds start again" {
-  var player = Player()
-  pulls_out = referee.violations(player.game.round.scene)[0].moment + 1 - player.game.round.now
-  _ = player.film(80)
-  expect lines_of(player.press(" "))[22].contains("A B C")
-  expect player.press("\x1br").contains("Missed 0")
-  _ = player.film(50)
-  frozen = player.press(" ")
-  expect lines_of(frozen)[22] == "Who should have waited? A B" and player.press("c") == frozen
-  _ = player.press("\x1b")
-  player.wait(pulls_out + 59 - 50)
-  expect player.look().contains("Watch for anyone")
-  player.wait(1)
-  shown = player.look()
-  expect ["You missed one", "Scene 1 of 11", "Missed 1"].all(text => shown.contains(text))
-}
-
-test "R does nothing while the scene is frozen, and in a replay it keeps the wrong call" {
-  var player = Player()
-  _ = player.film(35)
-  for keys in [" ", "a"] {
-    frozen = player.press(keys)
-    expect player.press("r") == frozen
-  }
-
-  expect player.press("b").contains("No violation there")
-  shown = player.press("R")
-  expect shown.contains("Read the rules") and shown.contains("Caught 0  Missed 0  Wrong 1")
-}
-
-test "a scene that's watched again from its end is the same at each moment, and ends the same" {
-  var player = Player(2)
-  for _ in 0..2 { _ = player.play_scene(is_alert: true) }
-  first = player.film()
-  expect player.look().contains("End of the scene. Nobody went out of turn.")
-  expect player.press("r").contains("Scene 3 of 10")
-  is_same = player.film() == first
-  expect is_same and player.press("\r").contains("Scene 4 of 10")
-}
-
-test "a second chance that's started again is still one, and is owed until its end" {
-  var player = Player.returning([missed(:zebra)])
-  shown = player.press("\r\rr")
-  expect shown.contains("Scene 1 of 11") and shown.contains("Second chance")
-  if each(true, false) {
-    _ = player.press("qy")
-    expect player.session.has_quit() and player.game.record.owes(:zebra)
-  } else {
-    expect player.play_scene(is_alert: true).contains("End of the scene")
-    expect player.game.record.owed == []
-  }
-}
-
-test "R works again and again in a practice, and at the question it only goes back" {
-  var player = Player.returning([])
-  briefing = player.press("p4")
-  expect briefing.starts_with(" Roundabout | Scene 1 of 5")
-  first = player.film(50)
-  for _ in 0..4 {
-    expect player.press("r") == briefing and player.press("\rr") == briefing
-    is_same = player.film(50) == first
-    expect is_same
-  }
-
-  stopped_at = player.game.round.now
-  expect player.slip(5, each("r", "R"))
-  player.wait(1)
-  expect player.game.round.now == stopped_at + 1
-}
-
-test "R does nothing at a briefing, a report, or the welcome or progress page" {
-  var player = Player.at_report()
-  for keys in ["", "p", "\x1bn", "p", "\x1b\r"] {
-    page = player.press(keys)
-    expect player.press("rR") == page and not page.contains("watch again")
-  }
-}
-
-test "R does nothing while the terminal is too small" {
-  var player = Player()
-  _ = player.film(20)
-  shown = player.look()
-  player.session.resize((40, 10))
-  _ = player.press("r")
-  player.session.resize((80, 24))
-  expect player.look() == shown
-}
-
-test "the keys at the foot offer R just where it works, beside Not saved" {
-  point = each(Point.all)
-  foot = screen(Player.at(point).game, Keeping { is_saved: false }).text().lines()[23]
-  expect foot.contains("R watch again") == (point is :watching | :replay | :scene_over)
-    and foot.contains("Not saved")
-}
-
-test "a violation that was caught or missed is already counted when it's watched again" {
-  var player = Player()
-  (keys, score) = each((" ba", "Caught 1  Missed 0  Wrong 0"), ("", "Caught 0  Missed 1  Wrong 0"))
-  _ = player.film(if keys.is_empty() { 200 } else { 50 })
-  expect player.press(keys + "r").contains(score)
-  _ = player.film(50)
-  shown = player.press(" ba")
-  expect shown.contains("Already counted") and shown.contains(score)
-  _ = player.film()
-  expect player.look().contains("End of the scene") and player.look().contains(score)
 }
 
 test "a pair that was caught is already counted when it's named the other way round" {

@@ -1,9 +1,11 @@
-import ./histories { missed }
+// What's on each screen, and that it fits. The other tests that play by the keys are in calling,
+// quitting, watching_again and progress.
+import ./histories { missed, record_of }
 import ./junction { Junction }
-import ./player { Player, Point, keys_except, keys_for, lines_of, mixed_history, question }
-import ./referee { Violation }
-import ./scene { Scene }
+import ./player { Player, Point, mixed_history }
+import ./referee
 
+// The screen as it's drawn, with no keys or timers.
 pub fn text_on_screen(game: App, keeping: Keeping = Keeping {}) -> Text {
   screen(game, keeping).text()
 }
@@ -11,9 +13,22 @@ pub fn text_on_screen(game: App, keeping: Keeping = Keeping {}) -> Text {
 test "the welcome page says that someone who's standing still can be close, and it fits" {
   shown = text_on_screen(App.new(1))
   expect shown.contains("isn't yet past,") and shown.contains("whether they're moving or not.")
-  fullest = Player.returning(Rule.all.map(rule => missed(rule))).game.record
+  fullest = record_of(Rule.all.map(rule => missed(rule)))
   page = pages.welcome(fullest, each(Keeping {}, Keeping { file: "records/".repeat(30) }))
   expect panel.wrapped(page, columns - 2 * page_margin).size <= rows - 4
+}
+
+test "the welcome page says cross or join" {
+  expect text_on_screen(App.new(1))
+    .contains("They cross or join. Arrows show where each will leave.")
+}
+
+test "the welcome page says how long the record lasts, and what's owed" {
+  new = text_on_screen(App.new(1))
+  expect new.contains("Your record lasts for this run only.") and new.contains("Nothing is owed.")
+  game = Player.returning([missed(:lights), missed(:zebra)]).game
+  shown = text_on_screen(game, Keeping { file: "ann" })
+  expect shown.contains("Your record is kept in ann") and shown.contains("Owed: Lights, Zebra.")
 }
 
 test "the rules are on the screen before the traffic starts, and while it runs or is frozen" {
@@ -24,6 +39,22 @@ test "the rules are on the screen before the traffic starts, and while it runs o
   }
 }
 
+test "the rules beside each junction say cross or join, with the whole legend under them" {
+  var player = Player(), places = Set<Junction>()
+  for _ in 0..10 {
+    places.add(player.game.round.scene.junction)
+    beside_map = player.look().lines()[1..=picture.rows].join("\n")
+    (_, some(below)) = beside_map.cut_text("paths cross or join") else panic("it doesn't say so")
+    for entry in [" car", " cyclist", " pedestrian", " turning, to leave there"] {
+      expect below.contains(entry)
+    }
+
+    _ = player.play_scene(is_alert: true)
+  }
+
+  expect places.size == 7
+}
+
 test "the traffic runs at ten ticks a second, but only while it's being watched" {
   var player = Player()
   start = player.game.round.now
@@ -32,70 +63,6 @@ test "the traffic runs at ten ticks a second, but only while it's being watched"
     player.wait(10)
     expect player.game.round.now == start + ticks
   }
-}
-
-test "freezing and naming the two earns credit" {
-  var player = Player()
-  violation = player.watch_violation()
-  expect player.press(" ").contains("Who should have waited?")
-  shown = player.press(keys_for(violation.offender, violation.victim))
-  expect shown.contains("Well spotted!") and shown.contains("Caught 1  Missed 0  Wrong 0")
-  frozen_at = player.game.round.now
-  player.wait(65)
-  expect player.look().contains("This is where {scene.letter(violation.offender)} should wait.")
-  expect player.press("\r").contains("Watch for anyone") and player.game.round.now == frozen_at
-}
-
-test "a name can be taken back, and one that isn't on offer is ignored" {
-  var player = Player()
-  violation = player.watch_violation()
-  victim = scene.letter(violation.victim)
-  expect player.press(" pz1{victim}{victim}").contains("should have waited for?")
-  expect player.press("\x7f" + keys_for(violation.offender, violation.victim)).contains("Caught 1")
-}
-
-test "a miss is shown by itself, and a late Space doesn't dismiss it" {
-  var player = Player()
-  _ = player.watch_violation()
-  player.wait(55)
-  shown = player.press(" ")
-  expect shown.contains("You missed one") and shown.contains("Scene 1 of 11")
-}
-
-test "the game waits while the terminal is too small to show it" {
-  var player = Player()
-  _ = player.press("\r")
-  start = player.game.round.now
-  player.session.resize(each((79, 24), (80, 23)))
-  expect player.look().contains("Paused")
-  player.wait(10)
-  expect player.game.round.now == start
-  _ = player.press("q")
-  expect player.session.has_quit()
-}
-
-test "a larger terminal has the same screen in its middle, and a smaller one only says Paused" {
-  var player = Player()
-  margin = " ".repeat(10)
-  moved = player.look().lines().map(line => "{(margin + line).trim_end()}")
-  player.session.resize((100, 30))
-  expect player.look().trim_end() == "\n\n\n" + moved.join("\n")
-  player.session.resize((79, 24))
-  expect player.look().trim_end() == "Paused. The game needs 80 columns and 24 rows. Q quits."
-}
-
-test "someone who has left the map is offered dimmed, and can still be named" {
-  var player = Player()
-  _ = player.film(50)
-  _ = player.press(" ba\r")
-  player.wait(110)
-  _ = player.press(" ")
-  offered = player.frame().runs()[22]
-  expect offered.any(run => run.text.contains("B ") and run.style == Style { dim: true })
-  expect offered.any(run => run.text == "D " and run.style == sprites.name_style(3))
-  expect lines_of(player.press("b"))[22]
-    .starts_with("B, the car turning left, should have waited for?")
-  expect player.press("a").contains("Already counted")
 }
 
 test "a player who calls everything finishes in ten scenes, and can start again" {
@@ -115,29 +82,10 @@ test "a missed kind comes back, and is in the report" {
     and advice.contains("Give way.")
 }
 
-test "any keys at any time leave the game running" (seed: Int, steps: List<(u8, u8)>) {
-  var player = Player.returning(each([], mixed_history), seed)
-  _ = player.press(each("\r", "p"))
-  for (choice, ticks) in steps.first_items(40) {
-    events = player.session.active_events().filter(event => event is not :key(:char('q' | 'Q'), _))
-    player.session.send_event(events[choice % events.size])
-    for _ in 0..ticks { player.game.tick() }
-    expect player.look().contains("Q quit")
-  }
-}
-
 test "the report has room for every rule to have been missed" {
   var done = App.new(1).lesson
   for rule in Rule.all { done.record(:missed(rule)) }
   expect panel.wrapped(pages.report(done), columns - 2 * page_margin).size <= rows - 4
-}
-
-test "the welcome page says how long the record lasts, and what's owed" {
-  new = text_on_screen(App.new(1))
-  expect new.contains("Your record lasts for this run only.") and new.contains("Nothing is owed.")
-  game = Player.returning([missed(:lights), missed(:zebra)]).game
-  shown = text_on_screen(game, Keeping { file: "ann" })
-  expect shown.contains("Your record is kept in ann") and shown.contains("Owed: Lights, Zebra.")
 }
 
 test "every screen can say Not saved, without hiding anything" {
@@ -153,78 +101,35 @@ test "every screen can say Not saved, without hiding anything" {
   }
 }
 
-test "a replay's caption and its verdict agree on whether the paths cross or join" {
-  var verbs = Set<Text>()
-  for seed in 0..20 {
-    var player = Player(seed)
-    violation = player.watch_violation()
-    lines = player.press(" " + keys_for(violation.offender, violation.victim)).lines()
-    verb = if lines[22].contains(">< paths join") { "join" } else { "cross" }
-    expect lines[22].contains(">< paths {verb}")
-      and lines.any(line => line.contains("paths {verb},"))
-    verbs.add(verb)
+test "a larger terminal has the same screen in its middle, and a smaller one only says Paused" {
+  var player = Player()
+  margin = " ".repeat(10)
+  moved = player.look().lines().map(line => "{(margin + line).trim_end()}")
+  player.session.resize((100, 30))
+  expect player.look().trim_end() == "\n\n\n" + moved.join("\n")
+  player.session.resize((79, 24))
+  expect player.look().trim_end() == "Paused. The game needs 80 columns and 24 rows. Q quits."
+}
+
+test "the game waits while the terminal is too small to show it" {
+  var player = Player()
+  _ = player.press("\r")
+  start = player.game.round.now
+  player.session.resize(each((79, 24), (80, 23)))
+  expect player.look().contains("Paused")
+  player.wait(10)
+  expect player.game.round.now == start
+  _ = player.press("q")
+  expect player.session.has_quit()
+}
+
+test "any keys at any time leave the game running" (seed: Int, steps: List<(u8, u8)>) {
+  var player = Player.returning(each([], mixed_history), seed)
+  _ = player.press(each("\r", "p"))
+  for (choice, ticks) in steps.first_items(40) {
+    events = player.session.active_events().filter(event => event is not :key(:char('q' | 'Q'), _))
+    player.session.send_event(events[choice % events.size])
+    for _ in 0..ticks { player.game.tick() }
+    expect player.look().contains("Q quit")
   }
-
-  expect verbs.size == 2
-}
-
-test "the welcome page says cross or join" {
-  expect text_on_screen(App.new(1))
-    .contains("They cross or join. Arrows show where each will leave.")
-}
-
-test "the rules beside each junction say cross or join, with the whole legend under them" {
-  var player = Player(), places = Set<Junction>()
-  for _ in 0..10 {
-    places.add(player.game.round.scene.junction)
-    beside_map = player.look().lines()[1..=picture.rows].join("\n")
-    (_, some(below)) = beside_map.cut_text("paths cross or join") else panic("it doesn't say so")
-    for entry in [" car", " cyclist", " pedestrian", " turning, to leave there"] {
-      expect below.contains(entry)
-    }
-
-    _ = player.play_scene(is_alert: true)
-  }
-
-  expect places.size == 7
-}
-
-test "a pair that was caught is already counted when it's named the other way round" {
-  var player = Player()
-  _ = player.film(50)
-  expect player.press(" ba").contains("Well spotted!")
-  (shown, kept) = (player.look(), copy player.game.record)
-  again = player.press("\r ab")
-  expect again.contains("Already counted") and again.contains("B should have waited for A.")
-  expect again.contains("Scene 1 of 10") and again.contains("Caught 1  Missed 0  Wrong 0")
-  expect player.game.record == kept and kept.owed == []
-
-  // Below the headline, the replay and the explanation are those of the catch.
-  expect again.lines()[2..] == shown.lines()[2..]
-}
-
-test "so is a pair that was shown, but only once its violation has happened in this viewing" {
-  var player = Player()
-  _ = player.film()
-  expect player.look().contains("You missed one")
-  _ = player.press("r")
-  _ = player.film(50)
-  shown = player.press(" ab")
-  expect shown.contains("Already counted") and shown.contains("Scene 1 of 11")
-  expect shown.contains("Caught 0  Missed 1  Wrong 0")
-
-  _ = player.press("r")
-  _ = player.film(35)
-  early = player.press(" ab")
-  expect early.contains("No violation there") and early.contains("Caught 0  Missed 1  Wrong 1")
-  expect player.game.record.tally(:give_way).missed == 1
-}
-
-test "the verdict on paths that never meet says cross or join, and all of it is on the screen" {
-  var player = Player()
-  _ = player.film(75)
-  lines = player.press(" bc").lines()[1..=picture.rows]
-  beside_map = lines.map(line => copy line.pad_end(columns).last_bytes(panel.columns))
-  expect lines_of(beside_map.join(" "))
-    == ["No violation there The paths of B and C don't cross or join, so neither had to wait."]
 }

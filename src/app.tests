@@ -4,6 +4,38 @@ import ./junction { Junction }
 import ./referee { Violation }
 import ./scene { Scene }
 
+type SceneNumber = Int where 1 <= it <= 14
+
+const lights_and_zebra_owed =
+  record_of([missed(:lights, at: :traffic_lights), missed(:zebra, at: :zebra)])
+
+// A new run, at the briefing of its first scene.
+fn resumed(kept: Record, seed: Int = 7) -> App {
+  var app = App.new(seed, kept)
+  app.carry_on()
+  app
+}
+
+// At the briefing of a new run's second chance for this kind of mistake.
+fn second_chance(rule: Rule, seed: Int, missed_at: Junction = :t_junction) -> App {
+  resumed(record_of([missed(rule, at: missed_at)]), seed)
+}
+
+fn App.owed(self) -> List<Rule> { @record.owed.map(owed => owed.rule) }
+
+fn App.begin_practice(edit self, rule: Rule) {
+  @show_progress()
+  @practise(rule)
+}
+
+// Starts the scene, and stops just after its first violation.
+fn App.watch_violation(edit self) -> Violation {
+  violation = referee.violations(@round.scene)[0]
+  @carry_on()
+  while @round.now <= violation.moment { @tick() }
+  violation
+}
+
 // Watches a scene from its briefing to its end. An alert player calls each violation at once.
 fn App.watch_scene(edit self, is_alert: Bool) {
   @watch_calling(if is_alert { referee.violations(@round.scene) } else { [] })
@@ -45,14 +77,14 @@ fn App.play_lesson(edit self, ignored: [Int]) -> List<Scene> {
   scenes
 }
 
+// Seeds
+
 test "a miss doesn't change the rest of a seed's scenes" {
   var alert = App.new(7), careless = App.new(7)
   (expected, seen) = (alert.play_lesson([]), careless.play_lesson([1]))
   expect careless.lesson.scene_number == 11
   expect seen.map(played => expected.has(played)) == List.filled(10, true)
 }
-
-type SceneNumber = Int where 1 <= it <= 14
 
 test "a seed gives the same ten scenes, lesson after lesson, whatever is missed" (
   seed: Int,
@@ -67,106 +99,11 @@ test "a seed gives the same ten scenes, lesson after lesson, whatever is missed"
   }
 }
 
-fn App.owed(self) -> List<Rule> { @record.owed.map(owed => owed.rule) }
-
-// Starts the scene, and stops just after its first violation.
-fn App.watch_violation(edit self) -> Violation {
-  violation = referee.violations(@round.scene)[0]
-  @carry_on()
-  while @round.now <= violation.moment { @tick() }
-  violation
-}
-
-// A new run, at the briefing of its first scene.
-fn resumed(kept: Record, seed: Int = 7) -> App {
-  var app = App.new(seed, kept)
-  app.carry_on()
-  app
-}
-
-const lights_and_zebra_owed =
-  record_of([missed(:lights, at: :traffic_lights), missed(:zebra, at: :zebra)])
-
 test "a seed gives the same ten scenes whatever the record holds" (seed: Int, owed: List<Rule>) {
   kept = record_of(owed.map(rule => missed(rule)))
   var fresh = App.new(seed), returning = App.new(seed, kept)
   is_same = fresh.play_lesson([]) == returning.play_lesson([])
   expect is_same and returning.owed() == []
-}
-
-test "a catch doesn't settle what's owed, and reaching the end of its second chance does" {
-  var app = resumed(lights_and_zebra_owed)
-  violation = app.watch_violation()
-  app.call(violation.offender, violation.victim)
-  expect app.record.tally(:lights).caught == 1 and app.owed() == [:lights, :zebra]
-
-  app = resumed(app.record)
-  app.watch_scene(is_alert: true)
-  expect app.owed() == [:zebra] and resumed(app.record).lesson.scene_count() == 11
-}
-
-test "a second chance that's missed stays owed, in its place" {
-  var app = resumed(lights_and_zebra_owed)
-  app.watch_scene(is_alert: false)
-  expect app.owed() == [:lights, :zebra]
-  expect resumed(app.record).round.scene.junction == :traffic_lights
-}
-
-test "a violation isn't a miss while there's still time to call it" {
-  var app = resumed(Record.new())
-  violation = app.watch_violation()
-  while app.round.now < violation.moment + 59 { app.tick() }
-  app.ask_to_quit()
-  expect app.record == Record.new()
-}
-
-test "the record adds up the reports of all its lessons" (seed: Int, ignored: List<SceneNumber>) {
-  var app = App.new(seed)
-  _ = app.play_lesson(ignored.map(number => Int(number)))
-  first = app.lesson
-  app.start_another_lesson()
-  _ = app.play_lesson([1])
-  expect app.owed() == []
-  for rule in Rule.all {
-    expect app.record.tally(rule).caught == first.caught(rule) + app.lesson.caught(rule)
-    expect app.record.tally(rule).missed == first.missed(rule) + app.lesson.missed(rule)
-  }
-}
-
-fn App.begin_practice(edit self, rule: Rule) {
-  @show_progress()
-  @practise(rule)
-}
-
-test "misses in two practices, each left early, open the next lesson in that order" (seed: Int) {
-  var kept = Record.new(), places = List<Junction>()
-  for rule in [Rule.lights, :zebra] {
-    var app = App.new(seed, kept)
-    app.begin_practice(rule)
-    places.push(app.round.scene.junction)
-    violations = referee.violations(app.round.scene)
-    violation = violations.first_where(each => each.rule == rule) else panic("it wasn't staged")
-    app.carry_on()
-    while app.round.now <= violation.moment {
-      app.tick()
-      for other in violations {
-        if other.rule != rule and app.round.now == other.moment + 1 {
-          app.call(other.offender, other.victim)
-        }
-      }
-
-      if app.stage is :reviewing(_, _) { app.carry_on() }
-    }
-
-    app.call(violation.victim, violation.offender)
-    kept = app.record
-  }
-
-  var app = resumed(kept)
-  expect (app.lesson.slot.revises, app.lesson.scene_count()) == (:lights, 12)
-  expect app.round.scene.junction != places[0]
-  app.play_scene(is_alert: true)
-  expect app.lesson.slot.revises == :zebra
 }
 
 test "practising uses up none of a seed's lessons, and each practice is new" (seed: Int) {
@@ -218,6 +155,124 @@ test "a seed's second chances are those that it has always had, and come when th
   expect fingerprint(scenes) == "e0ff8dd2"
 }
 
+// Results
+
+test "a violation isn't a miss while there's still time to call it" {
+  var app = resumed(Record.new())
+  violation = app.watch_violation()
+  while app.round.now < violation.moment + 59 { app.tick() }
+  app.ask_to_quit()
+  expect app.record == Record.new()
+}
+
+test "the record adds up the reports of all its lessons" (seed: Int, ignored: List<SceneNumber>) {
+  var app = App.new(seed)
+  _ = app.play_lesson(ignored.map(number => Int(number)))
+  first = app.lesson
+  app.start_another_lesson()
+  _ = app.play_lesson([1])
+  expect app.owed() == []
+  for rule in Rule.all {
+    expect app.record.tally(rule).caught == first.caught(rule) + app.lesson.caught(rule)
+    expect app.record.tally(rule).missed == first.missed(rule) + app.lesson.missed(rule)
+  }
+}
+
+// Second chances
+
+test "a catch doesn't settle what's owed, and reaching the end of its second chance does" {
+  var app = resumed(lights_and_zebra_owed)
+  violation = app.watch_violation()
+  app.call(violation.offender, violation.victim)
+  expect app.record.tally(:lights).caught == 1 and app.owed() == [:lights, :zebra]
+
+  app = resumed(app.record)
+  app.watch_scene(is_alert: true)
+  expect app.owed() == [:zebra] and resumed(app.record).lesson.scene_count() == 11
+}
+
+test "a second chance that's missed stays owed, in its place" {
+  var app = resumed(lights_and_zebra_owed)
+  app.watch_scene(is_alert: false)
+  expect app.owed() == [:lights, :zebra]
+  expect resumed(app.record).round.scene.junction == :traffic_lights
+}
+
+// The scene's violations, with those of each move together.
+fn App.moves(self) -> List<List<Violation>> {
+  referee.violations(@round.scene).group_by(each => (each.offender, each.moment)).values()
+}
+
+// Seeds whose first try at a second chance for Give way only breaks it along with another rule.
+const mixed_move_seeds = [123, 274, 312, 365]
+
+test "catching only moves that break another rule too leaves a second chance owed" {
+  var app = second_chance(:give_way, each(mixed_move_seeds))
+  others = referee.violations(app.round.scene).filter(violation => violation.rule != :give_way)
+  app.watch_calling(each(others, []))
+  expect app.owed().has(:give_way) and app.lesson.missed(:give_way) > 0
+}
+
+test "catching every move of a second chance catches its kind, whichever victims are named" {
+  var app = second_chance(:give_way, each(mixed_move_seeds))
+  app.watch_calling(app.moves().map(victims => each(victims)))
+  expect app.record.tally(:give_way).caught > 0 and app.owed() == []
+  expect app.lesson.outcomes.all(outcome => outcome is :caught(_))
+}
+
+// For each move in turn, a choice picks one of its victims to name, or nobody.
+test "a second chance is settled by catching every move, and only by a catch of its kind" (
+  rule: Rule,
+  missed_at: Junction,
+  seed: Int,
+  choices: [u8?; 4],
+) {
+  var app = second_chance(rule, seed, missed_at), calls = List<Violation>()
+  moves = app.moves()
+  expect moves.any(victims => victims.all(violation => violation.rule == rule))
+  for index, victims in moves {
+    if choices[index % choices.size] is some(choice) { calls.push(victims[choice % victims.size]) }
+  }
+
+  app.watch_calling(calls)
+  tally = app.record.tally(rule)
+  if calls.size == moves.size { expect not app.record.owes(rule) }
+  expect if app.record.owes(rule) { tally.missed > 1 } else { tally.caught > 0 }
+}
+
+// Practices
+
+test "misses in two practices, each left early, open the next lesson in that order" (seed: Int) {
+  var kept = Record.new(), places = List<Junction>()
+  for rule in [Rule.lights, :zebra] {
+    var app = App.new(seed, kept)
+    app.begin_practice(rule)
+    places.push(app.round.scene.junction)
+    violations = referee.violations(app.round.scene)
+    violation = violations.first_where(each => each.rule == rule) else panic("it wasn't staged")
+    app.carry_on()
+    while app.round.now <= violation.moment {
+      app.tick()
+      for other in violations {
+        if other.rule != rule and app.round.now == other.moment + 1 {
+          app.call(other.offender, other.victim)
+        }
+      }
+
+      if app.stage is :reviewing(_, _) { app.carry_on() }
+    }
+
+    app.call(violation.victim, violation.offender)
+    kept = app.record
+  }
+
+  var app = resumed(kept)
+  expect (app.lesson.slot.revises, app.lesson.scene_count()) == (:lights, 12)
+  expect app.round.scene.junction != places[0]
+  app.play_scene(is_alert: true)
+  expect app.lesson.slot.revises == :zebra
+}
+
 // At the briefing of a Turning right practice whose first scene also has a Give way violation.
 fn practice_with_a_surprise() -> App {
   for seed in 0..1000 {
@@ -246,6 +301,8 @@ test "in a practice, another kind of violation that's missed comes back before i
 
   expect revised.has(:give_way) and app.owed() == []
 }
+
+// Watching again
 
 test "watching again doesn't take back a miss in a second chance, or count it twice" {
   var app = resumed(lights_and_zebra_owed)
@@ -332,51 +389,4 @@ test "watching again changes no scene that follows, and no result" (
   again.start_another_lesson()
   is_same = again.play_lesson([]) == once.play_lesson([])
   expect is_same
-}
-
-// At the briefing of a new run's second chance for this kind of mistake.
-fn second_chance(rule: Rule, seed: Int, missed_at: Junction = :t_junction) -> App {
-  resumed(record_of([missed(rule, at: missed_at)]), seed)
-}
-
-// The scene's violations, with those of each move together.
-fn App.moves(self) -> List<List<Violation>> {
-  referee.violations(@round.scene).group_by(each => (each.offender, each.moment)).values()
-}
-
-// Seeds whose first try at a second chance for Give way only breaks it along with another rule.
-const mixed_move_seeds = [123, 274, 312, 365]
-
-test "catching only moves that break another rule too leaves a second chance owed" {
-  var app = second_chance(:give_way, each(mixed_move_seeds))
-  others = referee.violations(app.round.scene).filter(violation => violation.rule != :give_way)
-  app.watch_calling(each(others, []))
-  expect app.owed().has(:give_way) and app.lesson.missed(:give_way) > 0
-}
-
-test "catching every move of a second chance catches its kind, whichever victims are named" {
-  var app = second_chance(:give_way, each(mixed_move_seeds))
-  app.watch_calling(app.moves().map(victims => each(victims)))
-  expect app.record.tally(:give_way).caught > 0 and app.owed() == []
-  expect app.lesson.outcomes.all(outcome => outcome is :caught(_))
-}
-
-// For each move in turn, a choice picks one of its victims to name, or nobody.
-test "a second chance is settled by catching every move, and only by a catch of its kind" (
-  rule: Rule,
-  missed_at: Junction,
-  seed: Int,
-  choices: [u8?; 4],
-) {
-  var app = second_chance(rule, seed, missed_at), calls = List<Violation>()
-  moves = app.moves()
-  expect moves.any(victims => victims.all(violation => violation.rule == rule))
-  for index, victims in moves {
-    if choices[index % choices.size] is some(choice) { calls.push(victims[choice % victims.size]) }
-  }
-
-  app.watch_calling(calls)
-  tally = app.record.tally(rule)
-  if calls.size == moves.size { expect not app.record.owes(rule) }
-  expect if app.record.owes(rule) { tally.missed > 1 } else { tally.caught > 0 }
 }

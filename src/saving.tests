@@ -30,6 +30,11 @@ fn start_game(file: Str = "ann", seed: Int = 1) -> HostProcess {
   game
 }
 
+fn quit(game: HostProcess) -> Int? {
+  game.type_text("qy")
+  game.wait_for_exit(1s)
+}
+
 // The six rows of the progress page in a new game, with a single space between words.
 fn saved_progress() -> List<Text> {
   game = start_game()
@@ -67,6 +72,22 @@ fn watch(game: HostProcess, scene_number: Int) -> (Text, Text) {
   (offender, victim) = (scene.letter(violation.offender), scene.letter(violation.victim))
   (" {offender}{victim}", " {victim}{offender}")
 }
+
+// Returns whether the screen then says "Not saved".
+fn catch_is_unsaved(game: HostProcess) -> Bool {
+  press(game, watch(game, 1).0, "Well spotted!")
+  screen_of(game).contains("Not saved")
+}
+
+fn expect_refused(file: Str, why: Str) {
+  before = read_file(file)
+  refused = run_command("--record {file}", has_terminal: true)
+  expect refused.exit_code == 1 and read_file(file) == before
+  said = refused.stdout + refused.stderr
+  expect said.contains(file) and said.contains(why) and not said.contains("\x1b")
+}
+
+// Each result is saved once
 
 test "what was shown is in the record once, however the game stops" with scenarios {
   scenarios.run(main.main, autostart: false, () => {
@@ -121,6 +142,28 @@ test "a result is in the record once, however often its scene is watched" with s
   })
 }
 
+test "a missed move can still be caught by its second victim, and both are saved" with scenarios {
+  scenarios.run(main.main, autostart: false, () => {
+    game = start_game(seed: 4)
+    game.type_text("\r\r")
+    wait(20s)
+    press(game, "", "You missed one")
+    press(game, "", "B should have waited for A.")
+    game.type_text("r\r")
+    wait(5s)
+    press(game, " bc", "Well spotted!")
+    expect ["Scene 1 of 11", "Caught 1  Missed 1  Wrong 0"].all(
+      text => screen_of(game).contains(text)
+    )
+    expect quit(game) == 0
+    press(
+      start_game(),
+      "p",
+      "1  Give way             1       1   1 of the last 2     owed  weakest",
+    )
+  })
+}
+
 test "a slow disk never lets a result be shown before it's saved" with scenarios {
   scenarios.run(main.main, autostart: false, () => {
     game = start_game()
@@ -133,13 +176,7 @@ test "a slow disk never lets a result be shown before it's saved" with scenarios
   })
 }
 
-fn expect_refused(file: Str, why: Str) {
-  before = read_file(file)
-  refused = run_command("--record {file}", has_terminal: true)
-  expect refused.exit_code == 1 and read_file(file) == before
-  said = refused.stdout + refused.stderr
-  expect said.contains(file) and said.contains(why) and not said.contains("\x1b")
-}
+// Files that can't be used
 
 test "a file that can't be used is named and left alone, until its game is killed" with scenarios {
   scenarios.run(main.main, autostart: false, () => {
@@ -170,6 +207,23 @@ test "of three games that start on one new record, one gets it" with scenarios {
     expect games.count(game => game.exit_code() == 1) == 2
   })
 }
+
+test "a link to a missing record is left alone, by a save and by a new game" with scenarios {
+  scenarios.run(main.main, autostart: false, () => {
+    expect quit(start_game()) == 0
+    main_host().run_function(() => file_details.make_symlink("ann", "link"))
+    game = start_game("link")
+    remove_file("ann")
+    expect catch_is_unsaved(game) and quit(game) == 1
+    said = game.terminal_output() + game.stderr()
+    expect said.contains(`waited: couldn't save the record "link": no such file or folder`)
+    expect said.contains("HOW YOU DID") and read_file("ann") is none
+    expect_refused("link", `waited: can't use the record "link": no such file or folder`)
+    expect main_host().run_function(() => file_details.link_target("link")) == "ann".bytes
+  })
+}
+
+// Saves that fail
 
 test "Not saved stays on the screen until a save catches up" with scenarios {
   scenarios.run(main.main, autostart: false, () => {
@@ -204,10 +258,7 @@ test "quitting tries a failed save again, and says so if it fails" with scenario
   })
 }
 
-fn quit(game: HostProcess) -> Int? {
-  game.type_text("qy")
-  game.wait_for_exit(1s)
-}
+// Changes to the file during a game
 
 fn move_file(from: Path, to: Path) { main_host().run_function(() => io.rename(from, to)) }
 
@@ -225,12 +276,6 @@ fn play_first_scene(file: Str, is_alert: Bool) {
   }
 
   expect quit(game) == 0
-}
-
-// Returns whether the screen then says "Not saved".
-fn catch_is_unsaved(game: HostProcess) -> Bool {
-  press(game, watch(game, 1).0, "Well spotted!")
-  screen_of(game).contains("Not saved")
 }
 
 test "a file that's no longer a whole record is left alone, and the game says so" with scenarios {
@@ -278,21 +323,6 @@ test "an exact copy of the record that's moved in is saved to" with scenarios {
   })
 }
 
-test "a link to a missing record is left alone, by a save and by a new game" with scenarios {
-  scenarios.run(main.main, autostart: false, () => {
-    expect quit(start_game()) == 0
-    main_host().run_function(() => file_details.make_symlink("ann", "link"))
-    game = start_game("link")
-    remove_file("ann")
-    expect catch_is_unsaved(game) and quit(game) == 1
-    said = game.terminal_output() + game.stderr()
-    expect said.contains(`waited: couldn't save the record "link": no such file or folder`)
-    expect said.contains("HOW YOU DID") and read_file("ann") is none
-    expect_refused("link", `waited: can't use the record "link": no such file or folder`)
-    expect main_host().run_function(() => file_details.link_target("link")) == "ann".bytes
-  })
-}
-
 test "quitting with nothing to save doesn't make a removed file again" with scenarios {
   scenarios.run(main.main, autostart: false, () => {
     game = start_game()
@@ -300,27 +330,5 @@ test "quitting with nothing to save doesn't make a removed file again" with scen
     remove_file("ann")
     expect quit(game) == 0 and read_file("ann") is none
     expect game.terminal_output().contains("HOW YOU DID")
-  })
-}
-
-test "a missed move can still be caught by its second victim, and both are saved" with scenarios {
-  scenarios.run(main.main, autostart: false, () => {
-    game = start_game(seed: 4)
-    game.type_text("\r\r")
-    wait(20s)
-    press(game, "", "You missed one")
-    press(game, "", "B should have waited for A.")
-    game.type_text("r\r")
-    wait(5s)
-    press(game, " bc", "Well spotted!")
-    expect ["Scene 1 of 11", "Caught 1  Missed 1  Wrong 0"].all(
-      text => screen_of(game).contains(text)
-    )
-    expect quit(game) == 0
-    press(
-      start_game(),
-      "p",
-      "1  Give way             1       1   1 of the last 2     owed  weakest",
-    )
   })
 }

@@ -64,7 +64,7 @@ pub type App {
 
   // Every miss is owed a second chance, both in this lesson and in the record.
   claim every violation in referee.violations(@round.scene) {
-    if @round.has_shown(violation) {
+    if @round.is_missed(violation) {
       @lesson.owes(violation.rule) and @record.owes(violation.rule)
     }
   }
@@ -76,9 +76,9 @@ pub type App {
       if (old self).record.owes(rule) and not @record.owes(rule) {
         @stage is :scene_over
           and @lesson.slot.revises == rule
-          and @round.has_caught(rule)
+          and @round.has_caught_kind(rule)
           and referee.violations(@round.scene)
-            .all(violation => violation.rule != rule or not @round.has_shown(violation))
+            .all(violation => violation.rule != rule or not @round.is_missed(violation))
       }
     }
   }
@@ -97,9 +97,9 @@ spec fn App.brings_back(self, rule: Rule) -> Bool {
   @lesson.owes(rule) or referee.violations(@round.scene).any(violation => violation.rule == rule)
 }
 
-spec fn App.credits(self) -> Int { Rule.all.sum(rule => @lesson.caught(rule)) }
+spec fn App.catches(self) -> Int { Rule.all.sum(rule => @lesson.caught(rule)) }
 
-spec fn App.recorded_credits(self) -> Int { Rule.all.sum(rule => @record.tally(rule).caught) }
+spec fn App.recorded_catches(self) -> Int { Rule.all.sum(rule => @record.tally(rule).caught) }
 
 pub fn App.new(seed: Int, take record: Record = Record.new()) -> App {
   // Whatever the record is owed comes back in the next lesson.
@@ -135,7 +135,7 @@ pub fn App.tick(edit self) {
 pub fn App.carry_on(edit self) {
   // Any violation that wasn't caught has its kind brought back, and the lesson goes on until it is.
   claim every violation in referee.violations((old self).round.scene) {
-    if old @stage is :scene_over and not (old self).round.has_credited(violation) {
+    if old @stage is :scene_over and not (old self).round.is_caught(violation) {
       @stage is :briefing and @brings_back(violation.rule)
     }
   }
@@ -172,11 +172,11 @@ pub fn App.watch_again(edit self) {
   // The score, the record and all that decides the later scenes are left as they were.
   claim identical(self, App { ..old self, stage: @stage, round: @round })
 
-  // No credit can be earned twice this way, and none that's still to be earned is lost.
-  claim every pair: Pair { @round.is_settled(pair) == (old self).round.is_settled(pair) }
+  // No pair can be counted twice this way, and none that's still to be caught is lost.
+  claim every pair: Pair { @round.is_counted(pair) == (old self).round.is_counted(pair) }
   claim every violation in referee.violations(@round.scene) {
-    @round.has_credited(violation) == (old self).round.has_credited(violation)
-      and @round.has_shown(violation) == (old self).round.has_shown(violation)
+    @round.is_caught(violation) == (old self).round.is_caught(violation)
+      and @round.is_missed(violation) == (old self).round.is_missed(violation)
   }
 
   if @stage.can_watch_again() {
@@ -223,10 +223,10 @@ pub fn App.name(edit self, id: Int) {
   claim if old @stage is :naming(some(accused)) {
     users = @round.scene.users
     is_real = referee.takes_right_of_way(users[accused], users[id], @round.now)
-    is_open = not (old self).round.is_settled(Pair { accused, other: id })
+    is_open = not (old self).round.is_counted(Pair { accused, other: id })
     earned = if is_real and is_open { 1 } else { 0 }
-    @credits() == (old self).credits() + earned
-      and @recorded_credits() == (old self).recorded_credits() + earned
+    @catches() == (old self).catches() + earned
+      and @recorded_catches() == (old self).recorded_catches() + earned
   }
 
   // No call cancels a second chance.
@@ -267,7 +267,7 @@ fn review(edit lesson: Lesson, edit record: Record, verdict: Verdict) -> Stage {
   claim Rule.all.sum(rule => record.tally(rule).caught)
     == Rule.all.sum(rule => (old record).tally(rule).caught) + earned
 
-  lesson.record(verdict.outcome)
+  lesson.add(verdict.outcome)
   record.add(verdict.outcome, lesson.slot.plan.junction)
   :reviewing(verdict, 0)
 }

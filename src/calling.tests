@@ -6,7 +6,7 @@ import ./player { Player, keys_for, lines_of }
 import ./scene
 import ./sprites
 
-test "freezing and naming the two earns credit" {
+test "freezing and naming the two is a catch" {
   var player = Player()
   violation = player.watch_violation()
   expect player.press(" ").contains("Who should have waited?")
@@ -62,7 +62,7 @@ test "a pair that was caught is already counted when it's named the other way ro
   expect again.lines()[2..] == shown.lines()[2..]
 }
 
-test "so is a pair that was shown, but only once its violation has happened in this viewing" {
+test "so is a pair that was missed, but only once its violation has happened in this viewing" {
   var player = Player()
   _ = player.film()
   expect player.look().contains("You missed one")

@@ -19,11 +19,11 @@ pub fn describe(played: Scene, id: Int) -> Text {
 }
 
 pub table headline(outcome: Outcome) -> Str {
-  :caught(_)  => "Well spotted!"
-  :missed(_)  => "You missed one"
-  :swapped(_) => "The other way round"
-  :repeated   => "Already counted"
-  :mistaken   => "No violation there"
+  :caught(_)       => "Well spotted!"
+  :missed(_)       => "You missed one"
+  :swapped(_)      => "The other way round"
+  :already_counted => "Already counted"
+  :wrong           => "No violation there"
 }
 
 // The rule that decided the verdict, if it came down to a rule.

@@ -41,7 +41,7 @@ test "paths are only said to join if they go on together" {
     .starts_with("Their paths {verb}, but no rule")
 }
 
-test "a mistaken call is told which condition wasn't met" {
+test "a wrong call is told which condition wasn't met" {
   expect reason_at(99, 0, 1) == "B has priority, but A hasn't gone yet, so no harm is done."
   expect reason_at(130, 0, 2).ends_with("when A went, C wasn't close enough to be affected.")
   expect reason_at(155, 3, 1) == "B had priority, and D didn't go until B was past."
@@ -108,7 +108,7 @@ test "going behind someone who's still on the zebra is caught, and the verdict s
 
 test "going a second after someone reached the far kerb is lawful, since they were past" {
   expect call_at_zebra(steps_out: 50)
-    == (:mistaken, "A had priority, and B didn't go until A was past, having reached the far kerb.")
+    == (:wrong, "A had priority, and B didn't go until A was past, having reached the far kerb.")
 }
 
 test "the verdicts at a pelican say what past means too" {

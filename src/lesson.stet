@@ -88,7 +88,7 @@ pub fn Lesson.scene_count(self) -> Int { @scene_number + @course.size + @debts.s
 
 pub fn Lesson.owes(self, rule: Rule) -> Bool { @debts.any(debt => debt.rule == rule) }
 
-pub fn Lesson.record(edit self, outcome: Outcome) {
+pub fn Lesson.add(edit self, outcome: Outcome) {
   claim every rule: Rule {
     @owes(rule) == ((old self).owes(rule) or outcome == :missed(rule) or outcome == :swapped(rule))
   }
@@ -155,4 +155,4 @@ pub fn Lesson.missed(self, rule: Rule) -> Int {
   @outcomes.count(outcome => outcome == :missed(rule) or outcome == :swapped(rule))
 }
 
-pub fn Lesson.false_alarms(self) -> Int { @outcomes.count(outcome => outcome is :mistaken) }
+pub fn Lesson.wrong_calls(self) -> Int { @outcomes.count(outcome => outcome is :wrong) }

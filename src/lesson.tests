@@ -13,9 +13,7 @@ fn play_out(take lesson: Lesson, seed: Int, missed_scenes: [Int]) -> List<Slot> 
   loop {
     slots.push(lesson.slot)
     for rule in copy lesson.slot.plan.mistakes {
-      lesson.record(
-        if missed_scenes.has(lesson.scene_number) { :missed(rule) } else { :caught(rule) }
-      )
+      lesson.add(if missed_scenes.has(lesson.scene_number) { :missed(rule) } else { :caught(rule) })
     }
 
     if not lesson.advance(edit rng) { return slots }
@@ -52,20 +50,20 @@ test "every miss comes back, and the course is still finished" (
   }
 }
 
-test "a swapped call is a miss, and a false alarm isn't" {
+test "a swapped call is a miss, and a wrong call isn't" {
   var lesson = lesson_owing([], 1)
   for outcome in [
     Outcome.swapped(:zebra),
-    :mistaken,
-    :repeated,
+    :wrong,
+    :already_counted,
     :caught(:lights),
     :missed(:zebra),
   ] {
-    lesson.record(outcome)
+    lesson.add(outcome)
   }
 
   expect Rule.all.filter(rule => lesson.owes(rule)) == [:zebra] and lesson.scene_count() == 11
-  expect (lesson.caught(:lights), lesson.missed(:zebra), lesson.false_alarms()) == (1, 2, 1)
+  expect (lesson.caught(:lights), lesson.missed(:zebra), lesson.wrong_calls()) == (1, 2, 1)
 }
 
 test "a lesson opens with what's owed, in order, away from where it was missed" (seed: Int) {
@@ -98,7 +96,7 @@ test "an opening second chance that's missed comes back after the first of the t
 
 test "an opening second chance avoids the junction of a miss just before it" (seed: Int) {
   var lesson = lesson_owing(owed_twice, seed), rng = random.new(seed)
-  lesson.record(:missed(:give_way))
+  lesson.add(:missed(:give_way))
   expect lesson.advance(edit rng) and lesson.scene_count() == 12
   expect lesson.slot.revises == :give_way and lesson.slot.plan.junction != :zebra
 }

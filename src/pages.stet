@@ -76,7 +76,7 @@ pub fn report(done: Lesson) -> List<List<Run>> {
     rows.push([strong(rule.title.pad_end(14), :cyan), plain(counts)])
   }
 
-  rows.append([[], [plain("Wrong calls: {done.false_alarms()}")], []])
+  rows.append([[], [plain("Wrong calls: {done.wrong_calls()}")], []])
   weak = Rule.all.filter(rule => done.missed(rule) > 0)
   if weak.is_empty() { return rows + [[strong("You didn't miss a thing.", :green)]] }
   rows.push([strong("Worth another look")])

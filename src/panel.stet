@@ -67,7 +67,7 @@ pub fn verdict_on(current: Round, verdict: Verdict) -> List<List<Run>> {
 pub fn rule_text(rule: Rule) -> List<Run> { [strong("{rule.title}. ", :cyan), plain(rule.wording)] }
 
 table outcome_color(outcome: Outcome) -> Color {
-  :caught(_)                => :green
-  :missed(_) or :swapped(_) => :red
-  :repeated or :mistaken    => :yellow
+  :caught(_)                 => :green
+  :missed(_) or :swapped(_)  => :red
+  :already_counted or :wrong => :yellow
 }

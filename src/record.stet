@@ -55,7 +55,7 @@ pub fn Record.add(edit self, outcome: Outcome, place: Junction) {
         @owed.push(Owed { rule, junction: place })
       }
     }
-    :repeated | :mistaken => {}
+    :already_counted | :wrong => {}
   }
 }
 

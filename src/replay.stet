@@ -27,7 +27,7 @@ pub data Shot { tick: Int, traced: Int, is_deciding: Bool }
 pub fn shot(current: Round, verdict: Verdict, frame: Int) -> Shot {
   moment = explain.moment_of(current, verdict.pair)
 
-  // After a mistaken call, running on past the present could give away a violation that's to come.
+  // After a wrong call, running on past the present could give away a violation that's to come.
   end = if verdict.finding is :violation(_) {
     moment + reach
   } else {

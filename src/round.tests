@@ -39,22 +39,22 @@ test "naming either victim catches the move" {
   expect round.name(0, each(1, 2)) == :caught(:give_way) and round.run_out() == []
 }
 
-test "each victim earns credit, but only once" {
+test "each victim is a catch, but only once" {
   var round = round_at(110)
-  expect round.name(0, 1) == :caught(:give_way) and round.name(0, 1) == :repeated
+  expect round.name(0, 1) == :caught(:give_way) and round.name(0, 1) == :already_counted
   expect round.name(0, 2) == :caught(:give_way)
 }
 
 test "a move that isn't called in six seconds is missed once, and then earns nothing" {
   var round = round_at(159)
   expect round.advance()?.outcome == Outcome.missed(:give_way)
-  expect round.name(0, 1) == :repeated and round.run_out() == []
+  expect round.name(0, 1) == :already_counted and round.run_out() == []
 }
 
-test "a call that's early or names a bystander is mistaken, and leaves the violation to be caught" {
+test "a call that's early or names a bystander is wrong, and leaves the violation to be caught" {
   var round = round_at(99)
-  expect round.name(0, 1) == :mistaken and round.name(1, 0) == :mistaken
-  expect round.advance() is none and round.name(0, 3) == :mistaken
+  expect round.name(0, 1) == :wrong and round.name(1, 0) == :wrong
+  expect round.advance() is none and round.name(0, 3) == :wrong
   expect round.name(0, 1) == :caught(:give_way)
 }
 
@@ -62,7 +62,7 @@ test "naming the two the wrong way round gives the answer away" {
   var round = round_at(110)
   verdict = round.call(Pair { accused: 1, other: 0 })
   expect verdict.outcome == :swapped(:give_way) and verdict.pair == Pair { accused: 0, other: 1 }
-  expect round.name(0, 1) == :repeated and round.run_out() == []
+  expect round.name(0, 1) == :already_counted and round.run_out() == []
 }
 
 test "in traffic that nobody planned, every violation can be caught" (place: Junction, seed: Int) {
@@ -115,7 +115,7 @@ test "after a rewind, a violation that's still open has to happen again, and has
   round.rewind()
   expect round == Round.new(round.scene)
   round.run_to(99)
-  expect round.name(0, 1) == :mistaken
+  expect round.name(0, 1) == :wrong
   round.run_to(159)
   expect round.advance()?.outcome == Outcome.missed(:give_way)
 }
@@ -130,5 +130,7 @@ test "a pair that was caught, missed or swapped isn't scored again after a rewin
 
   round.rewind()
   round.run_to(110)
-  expect round.name(0, 1) == :repeated and round.name(1, 0) == :repeated and round.run_out() == []
+  expect round.name(0, 1) == :already_counted
+    and round.name(1, 0) == :already_counted
+    and round.run_out() == []
 }

@@ -131,7 +131,7 @@ fn draw_heading(edit frame: Frame, game: App) {
   lesson = game.lesson
   (caught, missed) =
     (Rule.all.sum(rule => lesson.caught(rule)), Rule.all.sum(rule => lesson.missed(rule)))
-  score = "Caught {caught}  Missed {missed}  Wrong {lesson.false_alarms()} "
+  score = "Caught {caught}  Missed {missed}  Wrong {lesson.wrong_calls()} "
   topic = if lesson.practises is some(rule) { " {rule.title} |" } else { "" }
   start = "{topic} Scene {lesson.scene_number} of {lesson.scene_count()}: "
   (place, room) = (game.round.scene.junction, columns - start.size - score.size)

@@ -84,7 +84,7 @@ test "a missed kind comes back, and is in the report" {
 
 test "the report has room for every rule to have been missed" {
   var done = App.new(1).lesson
-  for rule in Rule.all { done.record(:missed(rule)) }
+  for rule in Rule.all { done.add(:missed(rule)) }
   expect panel.wrapped(pages.report(done), columns - 2 * page_margin).size <= rows - 4
 }
 

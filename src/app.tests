@@ -165,6 +165,16 @@ test "a violation isn't a miss while there's still time to call it" {
   expect app.record == Record.new()
 }
 
+test "a swapped call is a miss, in the lesson and in the record, and a wrong call isn't" {
+  var app = resumed(Record.new(), seed: 1)
+  Violation { offender, victim, .. } = app.watch_violation()
+  app.call(victim, offender)
+  while not app.round.scene.users[2].has_appeared(app.round.now) { app.tick() }
+  app.call(offender, 2)
+  expect app.lesson.outcomes == [:missed(:give_way), :wrong] and app.lesson.scene_count() == 11
+  expect app.record == record_of([missed(:give_way, at: :t_junction)])
+}
+
 test "the record adds up the reports of all its lessons" (seed: Int, ignored: List<SceneNumber>) {
   var app = App.new(seed)
   _ = app.play_lesson(ignored.map(number => Int(number)))

@@ -1,7 +1,7 @@
 // Puts road users and verdicts into words.
 import ./meeting
 import ./referee
-import ./round { Outcome, Pair, Round, Verdict }
+import ./round { Pair, Round, Verdict }
 import ./rules { Rule }
 import ./scene { Scene, User }
 
@@ -18,12 +18,13 @@ pub fn describe(played: Scene, id: Int) -> Text {
   "{scene.letter(id)}, the {user.kind.noun} {action}"
 }
 
-pub table headline(outcome: Outcome) -> Str {
-  :caught(_)       => "Well spotted!"
-  :missed(_)       => "You missed one"
-  :swapped(_)      => "The other way round"
-  :already_counted => "Already counted"
-  :wrong           => "No violation there"
+pub fn headline(verdict: Verdict) -> Str {
+  match verdict.outcome {
+    :caught(_) => "Well spotted!"
+    :missed(_) => if verdict.is_swapped { "The other way round" } else { "You missed one" }
+    :already_counted => "Already counted"
+    :wrong => "No violation there"
+  }
 }
 
 // The rule that decided the verdict, if it came down to a rule.

@@ -1,5 +1,6 @@
 import ./grid { Tile, Turn }
 import ./junction { Junction }
+import ./round { Outcome }
 import ./samples { car, far_kerb, is_crossing, passing, route, staged }
 
 // At tick 100, A pulls out across B. C comes by much later, D follows A, and E is in the far

@@ -90,11 +90,11 @@ pub fn Lesson.owes(self, rule: Rule) -> Bool { @debts.any(debt => debt.rule == r
 
 pub fn Lesson.add(edit self, outcome: Outcome) {
   claim every rule: Rule {
-    @owes(rule) == ((old self).owes(rule) or outcome == :missed(rule) or outcome == :swapped(rule))
+    @owes(rule) == ((old self).owes(rule) or outcome == :missed(rule))
   }
 
   @outcomes.push(outcome)
-  if outcome is :missed(rule) | :swapped(rule) {
+  if outcome is :missed(rule) {
     place = @slot.plan.junction
     match @debts.find_where(debt => debt.rule == rule) {
       some(index) => if @debts[index].scene_number is none { @debts[index].junction = place }
@@ -152,7 +152,7 @@ pub fn Lesson.caught(self, rule: Rule) -> Int {
 }
 
 pub fn Lesson.missed(self, rule: Rule) -> Int {
-  @outcomes.count(outcome => outcome == :missed(rule) or outcome == :swapped(rule))
+  @outcomes.count(outcome => outcome == :missed(rule))
 }
 
 pub fn Lesson.wrong_calls(self) -> Int { @outcomes.count(outcome => outcome is :wrong) }

@@ -50,10 +50,10 @@ test "every miss comes back, and the course is still finished" (
   }
 }
 
-test "a swapped call is a miss, and a wrong call isn't" {
+test "a kind that's missed twice comes back once, and no other outcome adds a scene" {
   var lesson = lesson_owing([], 1)
   for outcome in [
-    Outcome.swapped(:zebra),
+    Outcome.missed(:zebra),
     :wrong,
     :already_counted,
     :caught(:lights),

@@ -52,12 +52,12 @@ pub fn rules_at(place: Junction) -> List<List<Run>> {
 
 pub fn verdict_on(current: Round, verdict: Verdict) -> List<List<Run>> {
   var paragraphs: List<List<Run>> = [
-    [strong(explain.headline(verdict.outcome), outcome_color(verdict.outcome))],
+    [strong(explain.headline(verdict), outcome_color(verdict.outcome))],
   ]
 
   for line in explain.reason(current, verdict).lines() { paragraphs.append([[], [plain(line)]]) }
   if explain.rule_of(verdict) is some(rule) { paragraphs.append([[], rule_text(rule)]) }
-  if verdict.outcome is :missed(_) | :swapped(_) {
+  if verdict.outcome is :missed(_) {
     paragraphs.append([[], [faint("This kind will come back.")]])
   }
 
@@ -68,6 +68,6 @@ pub fn rule_text(rule: Rule) -> List<Run> { [strong("{rule.title}. ", :cyan), pl
 
 table outcome_color(outcome: Outcome) -> Color {
   :caught(_)                 => :green
-  :missed(_) or :swapped(_)  => :red
+  :missed(_)                 => :red
   :already_counted or :wrong => :yellow
 }

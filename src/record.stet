@@ -34,7 +34,7 @@ pub fn Record.add(edit self, outcome: Outcome, place: Junction) {
     (before, after) = ((old self).tally(rule), @tally(rule))
     if outcome == :caught(rule) {
       after.caught == before.caught + 1 and after.missed == before.missed
-    } else if outcome == :missed(rule) or outcome == :swapped(rule) {
+    } else if outcome == :missed(rule) {
       after.caught == before.caught and after.missed == before.missed + 1
     } else {
       after == before
@@ -42,12 +42,12 @@ pub fn Record.add(edit self, outcome: Outcome, place: Junction) {
   }
 
   claim every rule: Rule {
-    @owes(rule) == ((old self).owes(rule) or outcome == :missed(rule) or outcome == :swapped(rule))
+    @owes(rule) == ((old self).owes(rule) or outcome == :missed(rule))
   }
 
   match outcome {
     :caught(rule) => @tallies.get_or_insert(rule, Tally {}).add(:caught)
-    :missed(rule) | :swapped(rule) => {
+    :missed(rule) => {
       @tallies.get_or_insert(rule, Tally {}).add(:missed)
       if @owed.find_where(owed => owed.rule == rule) is some(index) {
         @owed[index].junction = place

@@ -22,7 +22,7 @@ test "a tie goes to the fewest catches, and then to the first listed" {
 test "a kind that's missed again keeps its place, and only settling it takes it off" {
   var record = Record.new()
   record.add(:missed(:lights), :traffic_lights)
-  record.add(:swapped(:zebra), :zebra)
+  record.add(:missed(:zebra), :zebra)
   record.add(:missed(:lights), :pelican)
   record.add(:caught(:zebra), :zebra)
   zebra = Owed { rule: :zebra, junction: :zebra }
@@ -37,7 +37,7 @@ test "each rule's tally has all its results, and keeps the last ten" (outcomes: 
     var results = List<Result>()
     for outcome in outcomes {
       if outcome == :caught(rule) { results.grow_by(3, :caught) }
-      if outcome == :missed(rule) or outcome == :swapped(rule) { results.grow_by(3, :missed) }
+      if outcome == :missed(rule) { results.grow_by(3, :missed) }
     }
 
     tally = record.tally(rule)

@@ -14,13 +14,13 @@ pub data Pair { accused: Int, other: Int }
 
 pub type Outcome =
   | caught(Rule)
-  | missed(Rule)
-  | swapped(Rule)    // The right two, but the wrong way round.
+  | missed(Rule)     // It wasn't called in time, or its two were swapped.
   | already_counted  // A real violation that has already been counted, named either way round.
   | wrong
 
-// What to replay and explain. For a violation, the pair is the right way round.
-pub data Verdict { outcome: Outcome, pair: Pair, finding: Finding }
+// What to replay and explain. For a violation, the pair is the right way round, and `is_swapped`
+// says that the player named it the other way.
+pub data Verdict { outcome: Outcome, pair: Pair, finding: Finding, is_swapped: Bool = false }
 
 pub type Round {
   pub readonly scene: Scene,
@@ -123,6 +123,7 @@ pub fn Round.advance(edit self) -> Verdict? {
     any each in @violations {
       verdict.pair == Pair { accused: each.offender, other: each.victim }
         and verdict.outcome == :missed(each.rule)
+        and not verdict.is_swapped
         and @now - each.moment >= 60
         and not (old self).is_caught(each)
         and not (old self).is_missed(each)
@@ -191,7 +192,8 @@ pub fn Round.call(edit self, pair: Pair) -> Verdict {
   // Nothing is counted without the player being told, so no violation is quietly lost.
   claim every each: Pair {
     if @is_counted(each) and not (old self).is_counted(each) {
-      result.pair == each and result.outcome is :caught(_) | :swapped(_)
+      result.pair == each
+        and (result.outcome is :caught(_) or (result.outcome is :missed(_) and result.is_swapped))
     }
   }
 
@@ -201,7 +203,9 @@ pub fn Round.call(edit self, pair: Pair) -> Verdict {
   }
 
   claim every each in @violations {
-    if @is_missed(each) != (old self).is_missed(each) { result.outcome == :swapped(each.rule) }
+    if @is_missed(each) != (old self).is_missed(each) {
+      result.outcome == :missed(each.rule) and result.is_swapped
+    }
   }
 
   // A kind is only caught by a call that's scored under its rule.
@@ -221,11 +225,21 @@ pub fn Round.call(edit self, pair: Pair) -> Verdict {
   reversed = Pair { accused: pair.other, other: pair.accused }
   if @judge(reversed) is :violation(rule) {
     if @is_counted(reversed) {
-      return Verdict { outcome: :already_counted, pair: reversed, finding: :violation(rule) }
+      return Verdict {
+        outcome: :already_counted,
+        pair: reversed,
+        finding: :violation(rule),
+        is_swapped: true,
+      }
     }
 
     @missed.push(reversed)
-    return Verdict { outcome: :swapped(rule), pair: reversed, finding: :violation(rule) }
+    return Verdict {
+      outcome: :missed(rule),
+      pair: reversed,
+      finding: :violation(rule),
+      is_swapped: true,
+    }
   }
 
   Verdict { outcome: :wrong, pair, finding }

@@ -61,7 +61,8 @@ test "a call that's early or names a bystander is wrong, and leaves the violatio
 test "naming the two the wrong way round gives the answer away" {
   var round = round_at(110)
   verdict = round.call(Pair { accused: 1, other: 0 })
-  expect verdict.outcome == :swapped(:give_way) and verdict.pair == Pair { accused: 0, other: 1 }
+  expect verdict.outcome == :missed(:give_way) and verdict.is_swapped
+  expect verdict.pair == Pair { accused: 0, other: 1 }
   expect round.name(0, 1) == :already_counted and round.run_out() == []
 }
 
@@ -125,7 +126,7 @@ test "a pair that was caught, missed or swapped isn't scored again after a rewin
   match each("caught", "missed", "swapped") {
     "caught" => expect round.name(0, 1) == :caught(:give_way)
     "missed" => expect round.run_out() == [:missed(:give_way)]
-    else => expect round.name(1, 0) == :swapped(:give_way)
+    else => expect round.name(1, 0) == :missed(:give_way)
   }
 
   round.rewind()

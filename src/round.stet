@@ -12,6 +12,8 @@ pub const time_to_call = 60
 // `accused` should have waited for `other`, or so somebody says.
 pub data Pair { accused: Int, other: Int }
 
+fn Pair.reversed(self) -> Pair { Pair { accused: @other, other: @accused } }
+
 pub type Outcome =
   | caught(Rule)
   | missed(Rule)     // It wasn't called in time, or its two were swapped.
@@ -164,85 +166,81 @@ pub fn Round.rewind(edit self) {
 }
 
 // The player says who should have waited for whom.
-pub fn Round.call(edit self, pair: Pair) -> Verdict {
-  // Every real violation is caught, unless it has been counted already.
-  claim (result.outcome is :caught(_)) == (@has_happened(pair) and not (old self).is_counted(pair))
-  claim if result.outcome is :caught(_) { @is_counted(pair) }
-  claim every each: Pair {
-    if (old self).is_counted(each) { @is_counted(each) }
-  }
+pub fn Round.call(edit self, named: Pair) -> Verdict {
+  claim result == (old self).verdict_on(named)
 
-  // A call is wrong just when neither of the two has wronged the other so far in this viewing.
-  claim (result.outcome is :wrong)
-    == not (@has_happened(pair) or @has_happened(Pair { accused: pair.other, other: pair.accused }))
-
-  // Any other verdict has them the right way round, and changes nothing if they've been counted.
-  claim if result.outcome is not :wrong {
-    @has_happened(result.pair)
-      and (result.outcome is :already_counted) == (old self).is_counted(result.pair)
-  }
-
+  // A catch is counted, and a repeat changes nothing.
+  claim if result.outcome is :caught(_) { @is_counted(named) }
   claim if result.outcome is :already_counted { identical(self, old self) }
-
-  // What's explained is the referee's own finding, on the two who were named.
-  claim result.pair == pair or result.pair == Pair { accused: pair.other, other: pair.accused }
-  claim result.finding
-    == referee.judge(@scene.users[result.pair.accused], @scene.users[result.pair.other], @now)
 
   // Nothing is counted without the player being told, so no violation is quietly lost.
   claim every each: Pair {
     if @is_counted(each) and not (old self).is_counted(each) {
-      result.pair == each
-        and (result.outcome is :caught(_) or (result.outcome is :missed(_) and result.is_swapped))
+      result.pair == each and result.outcome is :caught(_) | :missed(_)
     }
   }
 
-  // A move is only caught by a catch, and a call that gives an answer away is a miss of that kind.
+  // A move or a kind only becomes caught or missed by a verdict that says so.
   claim every each in @violations {
     if @is_caught(each) != (old self).is_caught(each) { result.outcome is :caught(_) }
   }
 
   claim every each in @violations {
-    if @is_missed(each) != (old self).is_missed(each) {
-      result.outcome == :missed(each.rule) and result.is_swapped
-    }
+    if @is_missed(each) != (old self).is_missed(each) { result.outcome == :missed(each.rule) }
   }
 
-  // A kind is only caught by a call that's scored under its rule.
   claim every rule: Rule {
     if @has_caught_kind(rule) != (old self).has_caught_kind(rule) {
       result.outcome == :caught(rule)
     }
   }
 
-  finding = @judge(pair)
-  if finding is :violation(rule) {
-    if @is_counted(pair) { return Verdict { outcome: :already_counted, pair, finding } }
-    @caught.push(pair)
-    return Verdict { outcome: :caught(rule), pair, finding }
+  verdict = @verdict_on(named)
+  match verdict.outcome {
+    :caught(_) => @caught.push(verdict.pair)
+    :missed(_) => @missed.push(verdict.pair)
+    :already_counted | :wrong => {}
   }
 
-  reversed = Pair { accused: pair.other, other: pair.accused }
-  if @judge(reversed) is :violation(rule) {
-    if @is_counted(reversed) {
-      return Verdict {
-        outcome: :already_counted,
-        pair: reversed,
-        finding: :violation(rule),
-        is_swapped: true,
-      }
-    }
+  verdict
+}
 
-    @missed.push(reversed)
-    return Verdict {
-      outcome: :missed(rule),
-      pair: reversed,
-      finding: :violation(rule),
-      is_swapped: true,
-    }
+fn Round.verdict_on(self, named: Pair) -> Verdict {
+  spec reversed = Pair { accused: named.other, other: named.accused }
+
+  // Every real violation is caught, unless it has been counted already.
+  claim (result.outcome is :caught(_)) == (@has_happened(named) and not @is_counted(named))
+
+  // A call is wrong just when neither of the two has wronged the other so far in this viewing.
+  claim (result.outcome is :wrong) == not (@has_happened(named) or @has_happened(reversed))
+
+  // Any other verdict has them the right way round, and is a repeat just if they've been counted.
+  claim if result.outcome is not :wrong {
+    @has_happened(result.pair) and (result.outcome is :already_counted) == @is_counted(result.pair)
   }
 
-  Verdict { outcome: :wrong, pair, finding }
+  // What's explained is the referee's own finding, on the two who were named.
+  claim result.pair == if result.is_swapped { reversed } else { named }
+  claim result.finding
+    == referee.judge(@scene.users[result.pair.accused], @scene.users[result.pair.other], @now)
+
+  // A call is only a miss if it's swapped.
+  claim if result.outcome is :missed(_) { result.is_swapped }
+
+  var finding = @judge(named), is_swapped = false
+  if finding is not :violation(_) and @judge(named.reversed()) is :violation(rule) {
+    (finding, is_swapped) = (:violation(rule), true)
+  }
+
+  pair = if is_swapped { named.reversed() } else { named }
+  outcome: Outcome = match finding {
+    :violation(_) if @is_counted(pair) => :already_counted
+    :violation(rule) if is_swapped => :missed(rule)  // The replay gives the answer away.
+    :violation(rule) => :caught(rule)
+    else => :wrong
+  }
+
+  Verdict { outcome, pair, finding, is_swapped }
 }
 
 fn Round.judge(self, pair: Pair) -> Finding {

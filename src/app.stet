@@ -1,8 +1,8 @@
 // The game's state, and what the player can do to it. This module knows nothing about the screen.
 import random { Rng }
-import ./director
+import ./director { Plan }
 import ./fairness
-import ./lesson { Lesson, Slot }
+import ./lesson { Lesson }
 import ./record { Record }
 import ./referee
 import ./round { Pair, Round, Verdict }
@@ -33,25 +33,26 @@ pub type App {
   pub readonly round: Round,
   pub readonly record: Record,
   course_rng: Rng,
-  revision_rng: Rng,  // Second chances have their own, so that a miss changes no other scene.
-  practice_rng: Rng,  // It lasts from lesson to lesson, so that no two practices are alike.
-  lesson_seed: Int,   // The seed of the first lesson that hasn't been finished.
+  second_chance_rng: Rng,  // They have their own, so that a miss changes no other scene.
+  practice_rng: Rng,       // It lasts from lesson to lesson, so that no two practices are alike.
+  lesson_seed: Int,        // The seed of the first lesson that hasn't been finished.
 }
   // The scene on the screen is fair, and has the mistakes that the lesson asked for.
   claim fairness.is_fair(@round.scene)
-  claim every rule in @lesson.slot.plan.mistakes {
+  claim every rule in @lesson.plan.mistakes {
     referee.violations(@round.scene).any(violation => violation.rule == rule)
   }
 
   // A second chance has a move that breaks its rule and no other.
-  claim if @lesson.slot.revises is some(rule) {
+  claim if @lesson.plan.second_chance is some(rule) {
     director.is_broken_alone(rule, referee.violations(@round.scene))
   }
 
-  // The player only leaves a scene once it's over, and the lesson once nothing is owed.
+  // The player only leaves a scene once it's over, and the lesson once it has no second chance to
+  // come.
   claim if @stage is :scene_over | :finished { @round.is_over() }
   claim every rule: Rule {
-    if @stage is :finished { not @lesson.owes(rule) }
+    if @stage is :finished { not @lesson.brings_back(rule) }
   }
 
   // The progress page covers the welcome page or a report.
@@ -59,13 +60,13 @@ pub type App {
     page is :welcome or (page is :finished and @round.is_over())
   }
   claim every rule: Rule {
-    if @stage is :progress(:finished) { not @lesson.owes(rule) }
+    if @stage is :progress(:finished) { not @lesson.brings_back(rule) }
   }
 
-  // Every miss is owed a second chance, both in this lesson and in the record.
+  // Every miss comes back in this lesson, and is owed in the record.
   claim every violation in referee.violations(@round.scene) {
     if @round.is_missed(violation) {
-      @lesson.owes(violation.rule) and @record.owes(violation.rule)
+      @lesson.brings_back(violation.rule) and @record.owes(violation.rule)
     }
   }
 
@@ -75,7 +76,7 @@ pub type App {
     every rule: Rule {
       if (old self).record.owes(rule) and not @record.owes(rule) {
         @stage is :scene_over
-          and @lesson.slot.revises == rule
+          and @lesson.plan.second_chance == rule
           and @round.has_caught_kind(rule)
           and referee.violations(@round.scene)
             .all(violation => violation.rule != rule or not @round.is_missed(violation))
@@ -92,9 +93,10 @@ pub type App {
     if old @stage is :asking_to_quit(_) { identical(self, old self) }
   }
 
-// This kind of mistake is in the present scene, or is owed a later one.
-spec fn App.brings_back(self, rule: Rule) -> Bool {
-  @lesson.owes(rule) or referee.violations(@round.scene).any(violation => violation.rule == rule)
+// This kind of mistake is in the present scene, or a later one is a second chance for it.
+spec fn App.has_or_brings_back(self, rule: Rule) -> Bool {
+  @lesson.brings_back(rule)
+    or referee.violations(@round.scene).any(violation => violation.rule == rule)
 }
 
 spec fn App.catches(self) -> Int { Rule.all.sum(rule => @lesson.caught(rule)) }
@@ -105,20 +107,20 @@ pub fn App.new(seed: Int, take record: Record = Record.new()) -> App {
   // Whatever the record is owed comes back in the next lesson.
   claim identical(result.record, old record)
   claim every rule: Rule {
-    if (old record).owes(rule) { result.brings_back(rule) }
+    if (old record).owes(rule) { result.has_or_brings_back(rule) }
   }
 
-  var course_rng = random.new(seed), revision_rng = random.stream(seed, 1)
-  lesson = Lesson.new(record.owed, edit course_rng, edit revision_rng)
-  round = round_for(lesson.slot, edit course_rng, edit revision_rng)
+  var course_rng = random.new(seed), second_chance_rng = random.stream(seed, 1)
+  lesson = Lesson.new(record.owed, edit course_rng, edit second_chance_rng)
+  round = round_for(lesson.plan, edit course_rng, edit second_chance_rng)
   practice_rng = random.stream(seed, 2)
-  App { lesson, round, record, course_rng, revision_rng, practice_rng, lesson_seed: seed }
+  App { lesson, round, record, course_rng, second_chance_rng, practice_rng, lesson_seed: seed }
 }
 
 pub fn App.tick(edit self) {
   // Waiting never cancels a second chance.
   claim every rule: Rule {
-    if (old self).lesson.owes(rule) { @lesson.owes(rule) }
+    if (old self).lesson.brings_back(rule) { @lesson.brings_back(rule) }
   }
 
   match @stage {
@@ -136,14 +138,14 @@ pub fn App.carry_on(edit self) {
   // Any violation that wasn't caught has its kind brought back, and the lesson goes on until it is.
   claim every violation in referee.violations((old self).round.scene) {
     if old @stage is :scene_over and not (old self).round.is_caught(violation) {
-      @stage is :briefing and @brings_back(violation.rule)
+      @stage is :briefing and @has_or_brings_back(violation.rule)
     }
   }
 
   claim every rule: Rule {
-    if (old self).lesson.owes(rule) {
-      @lesson.owes(rule)
-        or (old @stage is :scene_over and @stage is :briefing and @brings_back(rule))
+    if (old self).lesson.brings_back(rule) {
+      @lesson.brings_back(rule)
+        or (old @stage is :scene_over and @stage is :briefing and @has_or_brings_back(rule))
     }
   }
 
@@ -201,9 +203,9 @@ pub fn App.practise(edit self, rule: Rule) {
 
   if @stage is not :progress(_) { return }
   @course_rng = random.new(@practice_rng.next())
-  @revision_rng = random.new(@practice_rng.next())
+  @second_chance_rng = random.new(@practice_rng.next())
   @lesson = Lesson.practice(rule, edit @course_rng)
-  @round = round_for(@lesson.slot, edit @course_rng, edit @revision_rng)
+  @round = round_for(@lesson.plan, edit @course_rng, edit @second_chance_rng)
   @stage = :briefing
 }
 
@@ -231,7 +233,7 @@ pub fn App.name(edit self, id: Int) {
 
   // No call cancels a second chance.
   claim every rule: Rule {
-    if (old self).lesson.owes(rule) { @lesson.owes(rule) }
+    if (old self).lesson.brings_back(rule) { @lesson.brings_back(rule) }
   }
 
   if @stage is :naming(some(accused)) {
@@ -268,7 +270,7 @@ fn review(edit lesson: Lesson, edit record: Record, verdict: Verdict) -> Stage {
     == Rule.all.sum(rule => (old record).tally(rule).caught) + earned
 
   lesson.add(verdict.outcome)
-  record.add(verdict.outcome, lesson.slot.plan.junction)
+  record.add(verdict.outcome, lesson.plan.junction)
   :reviewing(verdict, 0)
 }
 
@@ -278,14 +280,16 @@ fn App.end_scene(edit self) {
   proved require @stage is :watching and @round.is_over()
 
   @stage = :scene_over
-  if @lesson.slot.revises is some(rule) and not @lesson.owes(rule) { @record.settle(rule) }
+  if @lesson.plan.second_chance is some(rule) and not @lesson.brings_back(rule) {
+    @record.settle(rule)
+  }
 }
 
 fn App.next_scene(edit self) {
   proved require @stage is :scene_over
 
-  if @lesson.advance(edit @revision_rng) {
-    @round = round_for(@lesson.slot, edit @course_rng, edit @revision_rng)
+  if @lesson.advance(edit @second_chance_rng) {
+    @round = round_for(@lesson.plan, edit @course_rng, edit @second_chance_rng)
     @stage = :briefing
   } else {
     if @lesson.practises is none { @lesson_seed = @course_rng.below(Int.max_value()) }
@@ -293,7 +297,7 @@ fn App.next_scene(edit self) {
   }
 }
 
-fn round_for(slot: Slot, edit course_rng: Rng, edit revision_rng: Rng) -> Round {
-  edit rng = if slot.revises is none { course_rng } else { revision_rng }
-  Round.new(director.stage(slot.plan, edit rng))
+fn round_for(plan: Plan, edit course_rng: Rng, edit second_chance_rng: Rng) -> Round {
+  edit rng = if plan.second_chance is none { course_rng } else { second_chance_rng }
+  Round.new(director.stage(plan, edit rng))
 }

@@ -70,7 +70,7 @@ fn App.play_lesson(edit self, ignored: [Int]) -> List<Scene> {
   var scenes = List<Scene>()
   if @stage is :welcome { @carry_on() }
   while @stage is :briefing {
-    if @lesson.slot.revises is none { scenes.push(@round.scene) }
+    if @lesson.plan.second_chance is none { scenes.push(@round.scene) }
     @play_scene(is_alert: not ignored.has(@lesson.scene_number))
   }
 
@@ -277,10 +277,10 @@ test "misses in two practices, each left early, open the next lesson in that ord
   }
 
   var app = resumed(kept)
-  expect (app.lesson.slot.revises, app.lesson.scene_count()) == (:lights, 12)
+  expect (app.lesson.plan.second_chance, app.lesson.scene_count()) == (:lights, 12)
   expect app.round.scene.junction != places[0]
   app.play_scene(is_alert: true)
-  expect app.lesson.slot.revises == :zebra
+  expect app.lesson.plan.second_chance == :zebra
 }
 
 // At the briefing of a Turning right practice whose first scene also has a Give way violation.
@@ -301,15 +301,15 @@ test "in a practice, another kind of violation is caught under its own rule" {
 }
 
 test "in a practice, another kind of violation that's missed comes back before it ends" {
-  var app = practice_with_a_surprise(), revised = List<Rule>()
+  var app = practice_with_a_surprise(), brought_back = List<Rule>()
   app.play_scene(is_alert: false)
   expect app.record.owes(:give_way)
   while app.stage is :briefing {
-    if app.lesson.slot.revises is some(rule) { revised.push(rule) }
+    if app.lesson.plan.second_chance is some(rule) { brought_back.push(rule) }
     app.play_scene(is_alert: true)
   }
 
-  expect revised.has(:give_way) and app.owed() == []
+  expect brought_back.has(:give_way) and app.owed() == []
 }
 
 // Watching again
@@ -321,7 +321,7 @@ test "watching again doesn't take back a miss in a second chance, or count it tw
   app.watch_again()
   app.watch_scene(is_alert: each(true, false))
   expect app.record == kept and app.owed() == [:lights, :zebra]
-  expect app.lesson.scene_count() == scene_count and app.lesson.owes(:lights)
+  expect app.lesson.scene_count() == scene_count and app.lesson.brings_back(:lights)
 }
 
 test "a second chance that's settled stays so, though it's watched again without a call" {
@@ -358,7 +358,9 @@ test "a kind that's missed after its second chance was settled is owed again" {
   _ = app.watch_violation()
   app.call(second.victim, second.offender)
   while app.stage is :watching { app.tick() }
-  expect app.stage is :scene_over and app.owed() == [:give_way] and app.lesson.owes(:give_way)
+  expect app.stage is :scene_over
+    and app.owed() == [:give_way]
+    and app.lesson.brings_back(:give_way)
 }
 
 // Starts the scene, lets up to this many ticks go by with no call, and goes back to its briefing.
@@ -390,8 +392,8 @@ test "watching again changes no scene that follows, and no result" (
     again.watch_again()
     again.glance(ticks)
     again.play_scene(is_alert: false)
-    is_same = (again.stage, again.round.scene, again.lesson.slot, again.record)
-      == (once.stage, once.round.scene, once.lesson.slot, once.record)
+    is_same = (again.stage, again.round.scene, again.lesson.plan, again.record)
+      == (once.stage, once.round.scene, once.lesson.plan, once.record)
     expect is_same and again.lesson.scene_count() == once.lesson.scene_count()
   }
 

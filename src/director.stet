@@ -11,9 +11,9 @@ import ./scene { Kind, Scene, User }
 import ./signals
 import ./traffic { Entrant }
 
-// A scene has at least these mistakes. Others may happen by themselves. If there's a `lone_rule`,
-// some move breaks that rule and no other.
-pub data Plan { junction: Junction, mistakes: List<Rule>, lone_rule: Rule? = none }
+// A scene has at least these mistakes. Others may happen by themselves. If it's a `second_chance`
+// for a rule, some move breaks that rule and no other, so that it can't be caught as another kind.
+pub data Plan { junction: Junction, mistakes: List<Rule>, second_chance: Rule? = none }
 
 // Two road users, of whom `yielding` should wait for `priority`.
 data Encounter { yielding: User, priority: User, place: Meeting }
@@ -37,7 +37,7 @@ pub fn stage(plan: Plan, edit rng: Rng) -> Scene {
     referee.violations(result).any(violation => violation.rule == rule)
   }
 
-  claim if plan.lone_rule is some(rule) { is_broken_alone(rule, referee.violations(result)) }
+  claim if plan.second_chance is some(rule) { is_broken_alone(rule, referee.violations(result)) }
 
   loop {
     played = traffic.run(plan.junction, cast(plan, edit rng)) else continue
@@ -52,7 +52,7 @@ fn fits(played: Scene, plan: Plan) -> Bool {
   found = referee.violations(played)
   offenders = Set.of(found.map(violation => violation.offender))
   plan.mistakes.all(rule => found.any(violation => violation.rule == rule))
-    and (plan.lone_rule is not some(lone) or is_broken_alone(lone, found))
+    and (plan.second_chance is not some(rule) or is_broken_alone(rule, found))
     and offenders.size * 3 <= played.users.size
     and fairness.is_fair(played)
 }

@@ -19,7 +19,7 @@ test "every mistake, and every two, can be staged wherever their rules apply" {
 test "every mistake can be staged by itself, wherever its rule applies" (seed: Int) {
   place = each(Junction.all)
   for rule in place.rules() {
-    played = staged(Plan { junction: place, mistakes: [rule], lone_rule: rule }, seed)
+    played = staged(Plan { junction: place, mistakes: [rule], second_chance: rule }, seed)
     moves = referee.violations(played).group_by(each => (each.offender, each.moment)).values()
     expect moves.any(victims => victims.all(violation => violation.rule == rule))
   }

@@ -1,14 +1,11 @@
 // The series of scenes. A course goes through the junctions, or practises one rule, and each kind
-// of mistake that's missed is owed a scene of its own.
+// of mistake that's missed comes back in a second chance.
 import random { Rng }
 import ./director { Plan }
 import ./junction { Junction }
-import ./record { Owed }
+import ./record { SecondChance }
 import ./round { Outcome }
 import ./rules { Rule }
-
-// `revises` is the missed kind of mistake that the scene brings back.
-pub data Slot { plan: Plan, revises: Rule? = none }
 
 // A missed kind of mistake, and the scene that it was missed in, which is none if that was before
 // this lesson.
@@ -16,16 +13,14 @@ data Debt { rule: Rule, scene_number: Int?, junction: Junction }
 
 pub type Lesson {
   pub readonly practises: Rule? = none,
-  pub readonly slot: Slot,
+  pub readonly plan: Plan,  // The present scene's.
   pub readonly scene_number: Int = 1,
   pub readonly outcomes: List<Outcome> = [],
   course: List<Plan>,
   debts: List<Debt> = [],
 }
-  // A second chance has the mistake that it's for, in a move that can't be caught as another kind.
-  claim if @slot.revises is some(rule) {
-    @slot.plan.mistakes.has(rule) and @slot.plan.lone_rule == rule
-  }
+  // A second chance has the mistake that it's for.
+  claim if @plan.second_chance is some(rule) { @plan.mistakes.has(rule) }
 
 // Each of these brings in a new rule or a new kind of junction.
 const introductions: List<(Junction, Rule)> = [
@@ -39,14 +34,14 @@ const introductions: List<(Junction, Rule)> = [
 ]
 
 // It opens with a second chance for each kind that's `owed`.
-pub fn Lesson.new(owed: [Owed], edit rng: Rng, edit revision_rng: Rng) -> Lesson {
+pub fn Lesson.new(owed: [SecondChance], edit rng: Rng, edit second_chance_rng: Rng) -> Lesson {
   // No second chance is dropped between one lesson and the next, and none is made up.
   claim every each in owed {
-    result.owes(each.rule) or result.slot.plan.mistakes.has(each.rule)
+    result.brings_back(each.rule) or result.plan.mistakes.has(each.rule)
   }
 
   claim every rule: Rule {
-    if result.owes(rule) { owed.any(each => each.rule == rule) }
+    if result.brings_back(rule) { owed.any(each => each.rule == rule) }
   }
 
   var course = introductions.map(((place, rule)) => Plan { junction: place, mistakes: [rule] })
@@ -60,13 +55,13 @@ pub fn Lesson.new(owed: [Owed], edit rng: Rng, edit revision_rng: Rng) -> Lesson
 
   var debts =
     owed.map(each => Debt { rule: each.rule, scene_number: none, junction: each.junction })
-  slot = if debts.is_empty() {
-    Slot { plan: course.remove(0) }
+  plan = if debts.is_empty() {
+    course.remove(0)
   } else {
-    revision(debts.remove(0), edit revision_rng)
+    plan_for(debts.remove(0), edit second_chance_rng)
   }
 
-  Lesson { slot, course, debts }
+  Lesson { plan, course, debts }
 }
 
 const practice_scenes = 5
@@ -80,22 +75,22 @@ pub fn Lesson.practice(rule: Rule, edit rng: Rng) -> Lesson {
   }
 
   first = course.remove(0)
-  Lesson { practises: rule, slot: Slot { plan: first }, course }
+  Lesson { practises: rule, plan: first, course }
 }
 
 // How many scenes there will be, if nothing more is missed.
 pub fn Lesson.scene_count(self) -> Int { @scene_number + @course.size + @debts.size }
 
-pub fn Lesson.owes(self, rule: Rule) -> Bool { @debts.any(debt => debt.rule == rule) }
+pub fn Lesson.brings_back(self, rule: Rule) -> Bool { @debts.any(debt => debt.rule == rule) }
 
 pub fn Lesson.add(edit self, outcome: Outcome) {
   claim every rule: Rule {
-    @owes(rule) == ((old self).owes(rule) or outcome == :missed(rule))
+    @brings_back(rule) == ((old self).brings_back(rule) or outcome == :missed(rule))
   }
 
   @outcomes.push(outcome)
   if outcome is :missed(rule) {
-    place = @slot.plan.junction
+    place = @plan.junction
     match @debts.find_where(debt => debt.rule == rule) {
       some(index) => if @debts[index].scene_number is none { @debts[index].junction = place }
       none => @debts.push(Debt { rule, scene_number: @scene_number, junction: place })
@@ -107,7 +102,7 @@ pub fn Lesson.add(edit self, outcome: Outcome) {
 pub fn Lesson.advance(edit self, edit rng: Rng) -> Bool {
   // The lesson can't end while a kind of mistake is owed, and only a scene with it pays the debt.
   claim every rule: Rule {
-    if (old self).owes(rule) { result and (@owes(rule) or @slot.plan.mistakes.has(rule)) }
+    if (old self).brings_back(rule) { result and (@brings_back(rule) or @plan.mistakes.has(rule)) }
   }
 
   // It does move on, and adds no scenes of its own, so a player who misses nothing gets to the end.
@@ -115,12 +110,12 @@ pub fn Lesson.advance(edit self, edit rng: Rng) -> Bool {
   claim result == (old @scene_number < @scene_count())
   claim if result { @scene_number == old @scene_number + 1 }
 
-  if @is_revision_due() {
-    @slot = revision(@debts.remove(0), edit rng)
+  if @is_second_chance_due() {
+    @plan = plan_for(@debts.remove(0), edit rng)
   } else if @course.is_empty() {
     return false
   } else {
-    @slot = Slot { plan: @course.remove(0) }
+    @plan = @course.remove(0)
   }
 
   @scene_number += 1
@@ -128,17 +123,16 @@ pub fn Lesson.advance(edit self, edit rng: Rng) -> Bool {
 }
 
 // What was owed from before comes first. Then, while the course lasts, one of its scenes comes
-// between a miss and its revision, and between any two revisions.
-fn Lesson.is_revision_due(self) -> Bool {
+// between a miss and its second chance, and between any two second chances.
+fn Lesson.is_second_chance_due(self) -> Bool {
   oldest = @debts.first() else return false
   missed_in = oldest.scene_number else return true
-  @course.is_empty() or (missed_in < @scene_number and @slot.revises is none)
+  @course.is_empty() or (missed_in < @scene_number and @plan.second_chance is none)
 }
 
-fn revision(debt: Debt, edit rng: Rng) -> Slot {
+fn plan_for(debt: Debt, edit rng: Rng) -> Plan {
   place = junction_for(debt.rule, avoided: debt.junction, rng: edit rng)
-  plan = Plan { junction: place, mistakes: [debt.rule], lone_rule: debt.rule }
-  Slot { plan, revises: debt.rule }
+  Plan { junction: place, mistakes: [debt.rule], second_chance: debt.rule }
 }
 
 // A junction where the rule applies, which is only the avoided one if there's no other.

@@ -1,51 +1,51 @@
-fn lesson_owing(owed: [Owed], seed: Int) -> Lesson {
-  var rng = random.new(seed), revision_rng = random.stream(seed, 1)
-  Lesson.new(owed, edit rng, edit revision_rng)
+fn lesson_owing(owed: [SecondChance], seed: Int) -> Lesson {
+  var rng = random.new(seed), second_chance_rng = random.stream(seed, 1)
+  Lesson.new(owed, edit rng, edit second_chance_rng)
 }
 
 // Plays a whole lesson, missing the planned mistakes of the scenes with these numbers.
-fn play(seed: Int, missed_scenes: [Int], owed: [Owed] = []) -> List<Slot> {
+fn play(seed: Int, missed_scenes: [Int], owed: [SecondChance] = []) -> List<Plan> {
   play_out(lesson_owing(owed, seed), seed, missed_scenes)
 }
 
-fn play_out(take lesson: Lesson, seed: Int, missed_scenes: [Int]) -> List<Slot> {
-  var rng = random.new(seed), slots = List<Slot>()
+fn play_out(take lesson: Lesson, seed: Int, missed_scenes: [Int]) -> List<Plan> {
+  var rng = random.new(seed), plans = List<Plan>()
   loop {
-    slots.push(lesson.slot)
-    for rule in copy lesson.slot.plan.mistakes {
+    plans.push(lesson.plan)
+    for rule in copy lesson.plan.mistakes {
       lesson.add(if missed_scenes.has(lesson.scene_number) { :missed(rule) } else { :caught(rule) })
     }
 
-    if not lesson.advance(edit rng) { return slots }
+    if not lesson.advance(edit rng) { return plans }
   }
 }
 
 type SceneNumber = Int where 1 <= it <= 20
 
 test "a perfect lesson has ten scenes, which cover every junction and rule" (seed: Int) {
-  slots = play(seed, [])
-  expect slots.size == 10 and slots.all(slot => slot.revises is none)
-  expect Set.of(slots.map(slot => slot.plan.junction)).size == Junction.all.size
-  expect Set.of(slots.flat_map(slot => copy slot.plan.mistakes)).size == Rule.all.size
-  expect slots.count(slot => slot.plan.mistakes.is_empty()) == 1
+  plans = play(seed, [])
+  expect plans.size == 10 and plans.all(plan => plan.second_chance is none)
+  expect Set.of(plans.map(plan => plan.junction)).size == Junction.all.size
+  expect Set.of(plans.flat_map(plan => copy plan.mistakes)).size == Rule.all.size
+  expect plans.count(plan => plan.mistakes.is_empty()) == 1
 }
 
 test "a miss comes back after one other scene, at another junction" (seed: Int) {
-  slots = play(seed, [1])
-  expect slots.size == 11 and slots[2].revises == :give_way
-  expect slots[2].plan.mistakes == [:give_way] and slots[2].plan.junction != :t_junction
+  plans = play(seed, [1])
+  expect plans.size == 11 and plans[2].second_chance == :give_way
+  expect plans[2].mistakes == [:give_way] and plans[2].junction != :t_junction
 }
 
 test "every miss comes back, and the course is still finished" (
   seed: Int,
   missed: List<SceneNumber>,
 ) {
-  slots = play(seed, missed.map(number => Int(number)))
-  expect slots.count(slot => slot.revises is none) == 10
-  for index, slot in slots {
-    expect slot.plan.mistakes.all(rule => slot.plan.junction.rules().has(rule))
+  plans = play(seed, missed.map(number => Int(number)))
+  expect plans.count(plan => plan.second_chance is none) == 10
+  for index, plan in plans {
+    expect plan.mistakes.all(rule => plan.junction.rules().has(rule))
     if missed.any(number => number == index + 1) {
-      expect slot.plan.mistakes.all(rule => slots[index + 1..].any(later => later.revises == rule))
+      expect plan.mistakes.all(rule => plans[index + 1..].any(later => later.second_chance == rule))
     }
   }
 }
@@ -62,7 +62,8 @@ test "a kind that's missed twice comes back once, and no other outcome adds a sc
     lesson.add(outcome)
   }
 
-  expect Rule.all.filter(rule => lesson.owes(rule)) == [:zebra] and lesson.scene_count() == 11
+  expect Rule.all.filter(rule => lesson.brings_back(rule)) == [:zebra]
+    and lesson.scene_count() == 11
   expect (lesson.caught(:lights), lesson.missed(:zebra), lesson.wrong_calls()) == (1, 2, 1)
 }
 
@@ -70,35 +71,37 @@ test "a lesson opens with what's owed, in order, away from where it was missed" 
   var rng = random.new(seed)
   owed = rng.sample(Rule.all, rng.between(1, 6)).map(rule => {
     places = Junction.all.filter(place => place.rules().has(rule))
-    Owed { rule, junction: places[rng.below(places.size)] }
+    SecondChance { rule, junction: places[rng.below(places.size)] }
   })
 
-  slots = play(seed, [], owed)
+  plans = play(seed, [], owed)
   expect lesson_owing(owed, seed).scene_count() == owed.size + 10
-  expect slots[owed.size..] == play(seed, [])
-  for index, Owed { rule, junction } in owed {
-    Slot { plan, revises } = slots[index]
-    expect revises == rule and plan.mistakes == [rule] and plan.junction.rules().has(rule)
+  expect plans[owed.size..] == play(seed, [])
+  for index, SecondChance { rule, junction } in owed {
+    plan = plans[index]
+    expect plan.second_chance == rule
+      and plan.mistakes == [rule]
+      and plan.junction.rules().has(rule)
     expect (plan.junction == junction) == (rule is :zebra | :roundabout | :cycle_lane)
   }
 }
 
 const owed_twice = [
-  Owed { rule: :zebra, junction: :zebra },
-  Owed { rule: :give_way, junction: :t_junction },
+  SecondChance { rule: :zebra, junction: :zebra },
+  SecondChance { rule: :give_way, junction: :t_junction },
 ]
 
 test "an opening second chance that's missed comes back after the first of the ten" (seed: Int) {
-  slots = play(seed, [1], owed_twice)
-  expect slots[..4].map(slot => slot.revises) == [:zebra, :give_way, none, :zebra]
-  expect slots.size == 13
+  plans = play(seed, [1], owed_twice)
+  expect plans[..4].map(plan => plan.second_chance) == [:zebra, :give_way, none, :zebra]
+  expect plans.size == 13
 }
 
 test "an opening second chance avoids the junction of a miss just before it" (seed: Int) {
   var lesson = lesson_owing(owed_twice, seed), rng = random.new(seed)
   lesson.add(:missed(:give_way))
   expect lesson.advance(edit rng) and lesson.scene_count() == 12
-  expect lesson.slot.revises == :give_way and lesson.slot.plan.junction != :zebra
+  expect lesson.plan.second_chance == :give_way and lesson.plan.junction != :zebra
 }
 
 test "a practice has five scenes for its rule, and every miss in it comes back" (
@@ -107,8 +110,8 @@ test "a practice has five scenes for its rule, and every miss in it comes back" 
   missed: List<SceneNumber>,
 ) {
   var rng = random.new(seed)
-  slots = play_out(Lesson.practice(rule, edit rng), seed, missed.map(number => Int(number)))
-  five = slots.filter(slot => slot.revises is none).map(slot => slot.plan)
+  plans = play_out(Lesson.practice(rule, edit rng), seed, missed.map(number => Int(number)))
+  five = plans.filter(plan => plan.second_chance is none)
   expect five.size == 5 and five.all(plan => plan.junction.rules().has(rule))
   expect five.count(plan => plan.mistakes == [rule]) == 4 and five[0].mistakes == [rule]
   expect five.count(plan => plan.mistakes == []) == 1
@@ -117,9 +120,9 @@ test "a practice has five scenes for its rule, and every miss in it comes back" 
     expect is_same == (rule is :zebra | :roundabout | :cycle_lane)
   }
 
-  for index, slot in slots {
-    if missed.any(number => number == index + 1) and slot.plan.mistakes != [] {
-      expect slots[index + 1..].any(later => later.revises == rule)
+  for index, plan in plans {
+    if missed.any(number => number == index + 1) and plan.mistakes != [] {
+      expect plans[index + 1..].any(later => later.second_chance == rule)
     }
   }
 }

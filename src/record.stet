@@ -12,12 +12,12 @@ pub type Result = caught | missed
 // `recent` has the latest results, oldest first.
 pub data Tally { caught: Size = 0, missed: Size = 0, recent: List<Result> = [] }
 
-// `junction` is where this kind of mistake was last missed.
-pub data Owed { rule: Rule, junction: Junction }
+// A scene that's still to come, for a kind of mistake that was missed at `junction`.
+pub data SecondChance { rule: Rule, junction: Junction }
 
 pub type Record {
   tallies: Map<Rule, Tally>,
-  pub readonly owed: List<Owed>,  // Longest owed first.
+  pub readonly owed: List<SecondChance>,  // Longest owed first, each with its latest miss.
 }
 
 pub Record is Json { is_saved = true }
@@ -52,7 +52,7 @@ pub fn Record.add(edit self, outcome: Outcome, place: Junction) {
       if @owed.find_where(owed => owed.rule == rule) is some(index) {
         @owed[index].junction = place
       } else {
-        @owed.push(Owed { rule, junction: place })
+        @owed.push(SecondChance { rule, junction: place })
       }
     }
     :already_counted | :wrong => {}

@@ -25,8 +25,8 @@ test "a kind that's missed again keeps its place, and only settling it takes it 
   record.add(:missed(:zebra), :zebra)
   record.add(:missed(:lights), :pelican)
   record.add(:caught(:zebra), :zebra)
-  zebra = Owed { rule: :zebra, junction: :zebra }
-  expect record.owed == [Owed { rule: :lights, junction: :pelican }, zebra]
+  zebra = SecondChance { rule: :zebra, junction: :zebra }
+  expect record.owed == [SecondChance { rule: :lights, junction: :pelican }, zebra]
   record.settle(:lights)
   expect record.owed == [zebra]
 }

@@ -141,7 +141,7 @@ fn draw_heading(edit frame: Frame, game: App) {
 
 fn prompt(game: App) -> List<Run> {
   match game.stage {
-    :briefing => match game.lesson.slot.revises {
+    :briefing => match game.lesson.plan.second_chance {
       some(rule) => [
         strong("Second chance. ", :yellow),
         plain("You missed this kind before: {rule.title}."),

@@ -7,17 +7,15 @@ import ./record { SecondChance }
 import ./round { Outcome }
 import ./rules { Rule }
 
-// A missed kind of mistake, and the scene that it was missed in, which is none if that was before
-// this lesson.
-data Debt { rule: Rule, scene_number: Int?, junction: Junction }
-
 pub type Lesson {
   pub readonly practises: Rule? = none,
   pub readonly plan: Plan,  // The present scene's.
   pub readonly scene_number: Int = 1,
   pub readonly outcomes: List<Outcome> = [],
   course: List<Plan>,
-  debts: List<Debt> = [],
+  opening: List<SecondChance> = [],  // What the record was owed, which comes before the course.
+  later: List<SecondChance> = [],    // What has been missed in this lesson, oldest first.
+  is_interlude: Bool = false,        // The first of `later` is only waiting for this scene to end.
 }
   // A second chance has the mistake that it's for.
   claim if @plan.second_chance is some(rule) { @plan.mistakes.has(rule) }
@@ -53,15 +51,14 @@ pub fn Lesson.new(owed: [SecondChance], edit rng: Rng, edit second_chance_rng: R
     course.push(Plan { junction: place, mistakes: rng.sample(place.rules(), rng.between(1, 2)) })
   }
 
-  var debts =
-    owed.map(each => Debt { rule: each.rule, scene_number: none, junction: each.junction })
-  plan = if debts.is_empty() {
+  var opening = copy owed
+  plan = if opening.is_empty() {
     course.remove(0)
   } else {
-    plan_for(debts.remove(0), edit second_chance_rng)
+    plan_for(opening.remove(0), edit second_chance_rng)
   }
 
-  Lesson { plan, course, debts }
+  Lesson { plan, course, opening }
 }
 
 const practice_scenes = 5
@@ -79,9 +76,14 @@ pub fn Lesson.practice(rule: Rule, edit rng: Rng) -> Lesson {
 }
 
 // How many scenes there will be, if nothing more is missed.
-pub fn Lesson.scene_count(self) -> Int { @scene_number + @course.size + @debts.size }
+pub fn Lesson.scene_count(self) -> Int {
+  @scene_number + @opening.size + @course.size + @later.size
+}
 
-pub fn Lesson.brings_back(self, rule: Rule) -> Bool { @debts.any(debt => debt.rule == rule) }
+// Whether a scene after the present one is a second chance for this kind of mistake.
+pub fn Lesson.brings_back(self, rule: Rule) -> Bool {
+  @opening.any(chance => chance.rule == rule) or @later.any(chance => chance.rule == rule)
+}
 
 pub fn Lesson.add(edit self, outcome: Outcome) {
   claim every rule: Rule {
@@ -89,18 +91,18 @@ pub fn Lesson.add(edit self, outcome: Outcome) {
   }
 
   @outcomes.push(outcome)
-  if outcome is :missed(rule) {
-    place = @plan.junction
-    match @debts.find_where(debt => debt.rule == rule) {
-      some(index) => if @debts[index].scene_number is none { @debts[index].junction = place }
-      none => @debts.push(Debt { rule, scene_number: @scene_number, junction: place })
-    }
-  }
+  :missed(rule) = outcome else return
+  chance = SecondChance { rule, junction: @plan.junction }
+
+  // The opening follows the record, which keeps a kind's latest miss. So its second chance avoids
+  // the same junction whether the player goes on now, or quits and starts again.
+  if @opening.find_where(each => each.rule == rule) is some(index) { @opening[index] = chance }
+  if not @brings_back(rule) { @later.push(chance) }
 }
 
 // Moves on to the next scene, or returns false if the lesson is over.
 pub fn Lesson.advance(edit self, edit rng: Rng) -> Bool {
-  // The lesson can't end while a kind of mistake is owed, and only a scene with it pays the debt.
+  // The lesson can't end before a second chance has come, and that scene has its kind of mistake.
   claim every rule: Rule {
     if (old self).brings_back(rule) { result and (@brings_back(rule) or @plan.mistakes.has(rule)) }
   }
@@ -110,29 +112,27 @@ pub fn Lesson.advance(edit self, edit rng: Rng) -> Bool {
   claim result == (old @scene_number < @scene_count())
   claim if result { @scene_number == old @scene_number + 1 }
 
-  if @is_second_chance_due() {
-    @plan = plan_for(@debts.remove(0), edit rng)
-  } else if @course.is_empty() {
-    return false
-  } else {
+  // While the course lasts, one of its scenes comes between a miss and its second chance, and
+  // between any two of those.
+  if not @opening.is_empty() {
+    @plan = plan_for(@opening.remove(0), edit rng)
+  } else if not @later.is_empty() and (@is_interlude or @course.is_empty()) {
+    @plan = plan_for(@later.remove(0), edit rng)
+    @is_interlude = false
+  } else if not @course.is_empty() {
     @plan = @course.remove(0)
+    @is_interlude = not @later.is_empty()
+  } else {
+    return false
   }
 
   @scene_number += 1
   true
 }
 
-// What was owed from before comes first. Then, while the course lasts, one of its scenes comes
-// between a miss and its second chance, and between any two second chances.
-fn Lesson.is_second_chance_due(self) -> Bool {
-  oldest = @debts.first() else return false
-  missed_in = oldest.scene_number else return true
-  @course.is_empty() or (missed_in < @scene_number and @plan.second_chance is none)
-}
-
-fn plan_for(debt: Debt, edit rng: Rng) -> Plan {
-  place = junction_for(debt.rule, avoided: debt.junction, rng: edit rng)
-  Plan { junction: place, mistakes: [debt.rule], second_chance: debt.rule }
+fn plan_for(chance: SecondChance, edit rng: Rng) -> Plan {
+  place = junction_for(chance.rule, avoided: chance.junction, rng: edit rng)
+  Plan { junction: place, mistakes: [chance.rule], second_chance: chance.rule }
 }
 
 // A junction where the rule applies, which is only the avoided one if there's no other.

@@ -274,13 +274,11 @@ fn review(edit lesson: Lesson, edit record: Record, verdict: Verdict) -> Stage {
   :reviewing(verdict, 0)
 }
 
-// The lesson stops owing a kind as its second chance begins, so it only owes it now if it was
-// missed again.
 fn App.end_scene(edit self) {
   proved require @stage is :watching and @round.is_over()
 
   @stage = :scene_over
-  if @lesson.plan.second_chance is some(rule) and not @lesson.brings_back(rule) {
+  if @lesson.plan.second_chance is some(rule) and not @round.has_missed_kind(rule) {
     @record.settle(rule)
   }
 }

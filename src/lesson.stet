@@ -17,8 +17,9 @@ pub type Lesson {
   later: List<SecondChance> = [],    // What has been missed in this lesson, oldest first.
   is_interlude: Bool = false,        // The first of `later` is only waiting for this scene to end.
 }
-  // A second chance has the mistake that it's for.
+  // A second chance has the mistake that it's for, and is never one of the course's scenes.
   claim if @plan.second_chance is some(rule) { @plan.mistakes.has(rule) }
+  claim every plan in @course { plan.second_chance is none }
 
 // Each of these brings in a new rule or a new kind of junction.
 const introductions: List<(Junction, Rule)> = [

@@ -249,6 +249,13 @@ fn Round.judge(self, pair: Pair) -> Finding {
 
 pub fn Round.is_counted(self, pair: Pair) -> Bool { @caught.has(pair) or @missed.has(pair) }
 
+// Whether a violation of this rule has been missed, in any viewing.
+pub fn Round.has_missed_kind(self, rule: Rule) -> Bool {
+  @violations.any(each => {
+    each.rule == rule and @missed.has(Pair { accused: each.offender, other: each.victim })
+  })
+}
+
 // One move can wrong several people. Naming any of them catches it, and otherwise it's missed
 // once for each rule that it broke.
 fn Round.is_dealt_with(self, violation: Violation) -> Bool {

@@ -9,7 +9,7 @@ import extra/term_ui as ui
 import ./app { App }
 import ./pages
 import ./record { Record }
-import ./record_file { Saved }
+import ./record_file { RecordFile }
 import ./view
 
 // Watch the traffic, and stop it when somebody takes another's right of way.
@@ -23,30 +23,31 @@ Options is cli.Cli { seed as "--seed N", record as "--record FILE" }
 // How long the program has to finish after a signal such as SIGTERM.
 const time_to_stop = 5s
 
-data Sitting { app: App, saved: Saved }
+// `file` is none without --record.
+data Sitting { app: App, file: RecordFile? }
 
-fn Sitting.is_saved(self, file: Path?) -> Bool { file is none or @saved.record == @app.record }
+fn Sitting.is_saved(self) -> Bool { @file is not some(file) or file.record == @app.record }
 
-fn Sitting.save(edit self, file: Path?) {
-  if file is some(path) and not @is_saved(file) { record_file.save(path, @app.record, edit @saved) }
+fn Sitting.save(edit self) {
+  if not @is_saved() and edit @file is some(file) { file.save(@app.record) }
 }
 
 // A frame is only painted after this returns, so a result is saved before it's shown.
-fn Sitting.show(edit self, file: Path?) {
+fn Sitting.show(edit self) {
   before = copy @app.record
-  view.show(edit @app, pages.Keeping { file: file?.display(), is_saved: @is_saved(file) })
+  view.show(edit @app, pages.Keeping { file: @file?.path.display(), is_saved: @is_saved() })
   if @app.record != before {
-    @save(file) catch _ {}  // The screen says so, and it's tried again.
+    @save() catch _ {}  // The screen says so, and it's tried again.
   }
 }
 
 // Takes over the terminal, runs the view until it ends, and then puts the terminal back.
-fn run_on_screen(edit sitting: Sitting, file: Path?) -> ui.Ending {
+fn run_on_screen(edit sitting: Sitting) -> ui.Ending {
   (ending, received) = terminal.full_screen(time_to_stop, screen => with ScreenIo = screen.io() {
     ui.run(
       edit sitting,
       ui.Options { uses_mouse: false, uses_alt: false },
-      (edit draft, edit provider) => with ui.View = edit provider { draft.show(file) },
+      (edit draft, edit provider) => with ui.View = edit provider { draft.show() },
     )
   })
 
@@ -57,17 +58,16 @@ fn run_on_screen(edit sitting: Sitting, file: Path?) -> ui.Ending {
 
 fn main() -> u8 {
   options = cli.read<Options>("waited") catch e { return cli.report(e) }
-  file = options.record?.path()
-  var kept = Record.new()
-  if file is some(path) {
-    kept = record_file.open(path) catch e {
+  var file: RecordFile? = none
+  if options.record is some(named) {
+    file = record_file.open(named.path()) catch e {
       return io.report(1, "waited: can't use the record {e}")
     }
   }
 
-  app = App.new(options.seed else Random.below(Int.max_value()), kept)
-  var sitting = Sitting { app, saved: Saved(kept) }
-  ending = run_on_screen(edit sitting, file) catch e {
+  app = App.new(options.seed else Random.below(Int.max_value()), file?.record else Record.new())
+  var sitting = Sitting { app, file }
+  ending = run_on_screen(edit sitting) catch e {
     return io.report(1, "waited: can't use the terminal: {e}")
   }
 
@@ -76,7 +76,7 @@ fn main() -> u8 {
     :interrupted => 130  // as a shell reports Ctrl-C
   }
 
-  sitting.save(file) catch e { code = io.report(1, "waited: couldn't save the record {e}") }
+  sitting.save() catch e { code = io.report(1, "waited: couldn't save the record {e}") }
 
   // A lesson lasts for as long as mistakes are missed, so someone who stops early gets a report
   // too.

@@ -24,90 +24,101 @@ pub Refusal is Shown {
   fn text(self) -> LogLine { "{@file}: {@reason.message}" }
 }
 
-// Holds the locked file open until the game ends.
-port Lock {
-  hold(take file: io.File, stat: io.Stat)
-  is_held(stat: io.Stat) -> Bool
+// All that a game knows of its record's file.
+pub type RecordFile {
+  pub readonly path: Path,
+  pub readonly record: Record,    // The one that was opened, or last saved.
+  unfinished: List<Record> = [],  // Saves since then that failed, and may be in the file instead.
+  locked: io.Stat,                // Which file the game has locked.
 }
 
-shared type HeldFile { held: (io.File, io.Stat)? = none }
+// A lock lasts while its file is open. The screen copies a RecordFile at each event, and an open
+// file can't be copied, so it's put here. Holding another closes the one before.
+port Lock {
+  hold(take file: io.File)
+}
+
+shared type HeldFile { file: io.File? = none }
 
 HeldFile is Lock {
-  fn hold(edit self, take file: io.File, stat: io.Stat) { @held = (file, stat) }
-
-  fn is_held(self, stat: io.Stat) -> Bool { @held is some((_, own)) and own.is_same_file(stat) }
+  fn hold(edit self, take file: io.File) { @file = file }
 }
 
 default Lock = HeldFile {}
 
-// `record` is the one that was opened, or last saved. Any save since then that failed partway may
-// have left its record in the file instead, and `unfinished` has those.
-pub type Saved { pub readonly record: Record, unfinished: List<Record> = [] }
-
-pub fn Saved.new(take record: Record) -> Saved { Saved { record } }
-
-fn Saved.is_own(self, found: Record) -> Bool { found == @record or @unfinished.has(found) }
-
 // Begins a new record if the file is missing.
-pub fn open(path: Path) -> Record {
-  (file, found) = lock_and_read(path, if_missing: Record.new())
-  stat = file.stat()
-  Lock.hold(file, stat)
-  found
+pub fn open(path: Path) -> RecordFile {
+  create_if_missing(path, Record.new())
+  file = open_full_size(path)
+  opened = RecordFile { path, record: take_over(path, file), locked: file.stat() }
+  Lock.hold(file)
+  opened
 }
 
 // Fails, and leaves the file as it is, if that holds anything but this game's own record.
-pub fn save(path: Path, record: Record, edit saved: Saved) {
-  // The file may have been removed since, or put back from a copy.
-  if not (io.stat(path) is some(stat) and Lock.is_held(stat)) {
-    (file, found) = lock_and_read(path, if_missing: saved.record)
-    if not saved.is_own(found) { fail refusal(file, :replaced) }
-    new_stat = file.stat()
-    Lock.hold(file, new_stat)
-  }
-
-  // The lock only keeps out other games, so anything else may have written in the file.
-  file = io.open_to_write(path, create: false)
-  if not (Lock.is_held(file.stat()) and saved.is_own(read_record(file))) {
-    fail refusal(file, :replaced)
-  }
-
-  saved.unfinished.push(record)
-
-  // The copy that `open` would read is written last.
-  for at in if read_copy(file, 0) is none { [0, copy_size] } else { [copy_size, 0] } {
-    file.write_at(at, encode_copy(record))
-    file.sync()
-  }
-
-  saved = Saved(record)
+pub fn RecordFile.save(edit self, record: Record) {
+  file = @open_own()
+  @unfinished.push(record)
+  write_record(file, record)
+  (@record, @unfinished) = (record, [])
 }
 
-fn lock_and_read(path: Path, if_missing: Record) -> (io.File, Record) {
-  if not io.exists(path) {
-    block = encode_copy(if_missing)
-    io.save_new(path, block + block) catch io.Error { reason: :exists, .. } {}
-  }
+// Opens the file to be saved to, with the lock held. A lock only keeps out other games, so anything
+// else may have removed the file, written in it, or moved another to its name.
+fn RecordFile.open_own(edit self) -> io.File {
+  create_if_missing(@path, @record)
+  file = open_full_size(@path)
+  stat = file.stat()
+  is_locked = stat.is_same_file(@locked)
+  found = if is_locked { read_record(file) } else { take_over(@path, file) }
+  if not @is_own(found) { fail refusal(file, :replaced) }
+  if is_locked { return file }
 
+  // Lock takes this handle, so the save needs another.
+  @locked = stat
+  Lock.hold(file)
+  @open_own()
+}
+
+fn RecordFile.is_own(self, found: Record) -> Bool { found == @record or @unfinished.has(found) }
+
+fn create_if_missing(path: Path, record: Record) {
+  // A link to a missing file exists, so it's left alone, and opening it fails.
+  if io.exists(path) { return }
+  block = encode_copy(record)
+  io.save_new(path, block + block) catch io.Error { reason: :exists, .. } {}
+}
+
+// No game changes a file's size, so this needs no lock. A file of another size is never locked, and
+// is refused for what it is even if somebody is using it.
+fn open_full_size(path: Path) -> io.File {
   file = io.open_to_write(path, create: false)
-  check_size(file)
+  if file.size() != 2 * copy_size { fail refusal(file, :not_whole) }
+  file
+}
+
+// Readies a file that's new to this game for saving, and returns the record that's in it.
+fn take_over(path: Path, file: io.File) -> Record {
   file.lock(0s) catch io.Error { reason: :busy, .. } { fail refusal(file, :in_use) }
-  found = read_record(file)
+  record = read_record(file)
 
   // A move, or a game that was killed, may have left this copy or its name in memory only, and the
   // next save relies on both.
   file.sync()
   io.sync_parent(path)
-  (file, found)
+  record
 }
 
 fn read_record(file: io.File) -> Record {
-  check_size(file)
   read_copy(file, 0) else read_copy(file, copy_size) else fail refusal(file, :not_whole)
 }
 
-fn check_size(file: io.File) {
-  if file.size() != 2 * copy_size { fail refusal(file, :not_whole) }
+fn write_record(file: io.File, record: Record) {
+  // The copy that would be read is written last.
+  for at in if read_copy(file, 0) is none { [0, copy_size] } else { [copy_size, 0] } {
+    file.write_at(at, encode_copy(record))
+    file.sync()
+  }
 }
 
 // A line of JSON, padded with spaces, and then its checksum.

@@ -10,22 +10,19 @@ with Fs, Disk, FileInfo, FileControl = FakeDisk.new()
 fn catches(count: Int) -> Record { record_of([caught(:zebra, count)]) }
 
 // What the next game finds, once this one has been killed.
-fn reopened() -> Record {
-  other = io.open(".")
-  stat = other.stat()
-  Lock.hold(other, stat)
+fn reopened() -> RecordFile {
+  Lock.hold(io.open("."))
   open("ann")
 }
 
 test "a missing file begins a record, and what's saved is there next time" (
   history: List<(Outcome, Junction)>,
 ) {
-  var record = open("ann")
-  expect record == Record.new()
-  var saved = Saved(record)
+  var file = open("ann"), record = Record.new()
+  expect file.record == record
   for (outcome, place) in history { record.add(outcome, place) }
-  save("ann", record, edit saved)
-  expect reopened() == record and Fs.files.keys() == ["ann"]
+  file.save(record)
+  expect reopened().record == record and Fs.files.keys() == ["ann"]
 }
 
 test "the largest record fits in a copy" {
@@ -53,58 +50,57 @@ test "a file that isn't a whole record is refused, and left as it was" {
 }
 
 test "a record stays in use through a save, under any of its names" {
-  var saved = Saved(open("ann"))
-  save("ann", catches(1), edit saved)
+  var file = open("ann")
+  file.save(catches(1))
   file_details.make_symlink("ann", "link")
   expect open(each("ann", "./ann", "link")) fails Refusal { reason: :in_use, .. }
-  expect open("bob") == Record.new()
+  expect open("bob").record == Record.new()
 }
 
 test "whenever the power fails, the file has the last record saved or the one being saved" {
-  var saved = Saved(open("ann"))
+  var file = open("ann")
   Disk.garbles_torn_writes = true
 
   // The second cut comes while a copy may still be torn from the first.
   for _ in 0..2 {
-    count = saved.record.tally(:zebra).caught
+    count = file.record.tally(:zebra).caught
     Disk.power_loss_after = each(0..5)
     is_saved = {
-      save("ann", catches(count + 1), edit saved)
+      file.save(catches(count + 1))
       true
     } catch _ {
       false
     }
 
     Disk.restart(each(0..6))
-    found = reopened()
-    expect found == catches(count + 1) or (found == catches(count) and not is_saved)
-    saved = Saved(found)
+    file = reopened()
+    expect file.record == catches(count + 1) or (file.record == catches(count) and not is_saved)
   }
 }
 
 test "a save that fails leaves a record that opens, and the next catches up" {
-  var saved = Saved(open("ann"))
+  var file = open("ann")
   Fs.failing_changes = [each(0..4)]
-  expect save("ann", catches(1), edit saved) fails io.Error { .. }
-  save("ann", catches(2), edit saved)
+  expect file.save(catches(1)) fails io.Error { .. }
+  file.save(catches(2))
   Disk.restart(each(0..6))
-  expect reopened() == catches(2)
+  expect reopened().record == catches(2)
 }
 
 test "a file that's removed, or put back from a copy, is saved to and locked again" {
-  var saved = Saved(open("ann"))
-  save("ann", catches(1), edit saved)
+  var file = open("ann")
+  file.save(catches(1))
   if each(true, false) { io.remove("ann") } else { io.save("ann", io.read("ann")) }
-  save("ann", catches(2), edit saved)
+  file.save(catches(2))
   expect open("ann") fails Refusal { reason: :in_use, .. }
-  expect reopened() == catches(2)
+  expect reopened().record == catches(2)
 }
 
 test "a save doesn't overwrite another record that has taken the file's place" {
-  var saved = Saved(open("ann"))
+  var file = open("ann")
   other = encode_copy(catches(5)) + encode_copy(catches(5))
   io.save("ann", other)
-  expect save("ann", catches(1), edit saved) fails Refusal { reason: :replaced, .. }
+  expect file.save(catches(1)) fails Refusal { reason: :replaced, .. }
   expect Fs.files["ann"] == other
 }
 
@@ -158,7 +154,7 @@ test "whatever is done to the file, a save keeps all the results or leaves it al
 ) {
   var saves: List<Int> = [each(0, 1)], next = saves[0] + 1
   if saves[0] > 0 { io.save("ann", file_of(catches(saves[0]))) }
-  var saved = Saved(open("ann"))
+  var file = open("ann")
 
   var intruder: List<u8>? = none
   for step in steps + [:save] {
@@ -176,7 +172,7 @@ test "whatever is done to the file, a save keeps all the results or leaves it al
       :save | :save_failing_after(_) => {
         if step is :save_failing_after(changes) { Fs.failing_changes = [changes] }
         is_saved = {
-          save("ann", catches(next), edit saved)
+          file.save(catches(next))
           true
         } catch _ {
           false
@@ -201,15 +197,15 @@ test "whatever is done to the file, a save keeps all the results or leaves it al
 
   if intruder is none {
     Disk.restart(0)
-    expect reopened() == catches(next - 1)
+    expect reopened().record == catches(next - 1)
   }
 }
 
 test "a save to a copy that was only just moved in outlasts a power cut" {
-  var saved = Saved(open("ann"))
+  var file = open("ann")
   io.copy_file("ann", "backup")
   io.rename("backup", "ann", durable: false)  // as mv does
-  save("ann", catches(1), edit saved)
+  file.save(catches(1))
   Disk.restart(each(0..6))
-  expect reopened() == catches(1)
+  expect reopened().record == catches(1)
 }

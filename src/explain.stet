@@ -36,13 +36,6 @@ pub fn rule_of(verdict: Verdict) -> Rule? {
   }
 }
 
-// The tick that the verdict is about: just before the accused went, or else the present.
-pub fn moment_of(current: Round, pair: Pair) -> Int {
-  (accused, other) = (current.scene.users[pair.accused], current.scene.users[pair.other])
-  place = meeting.between(accused.route, other.route) else return current.now
-  referee.moment_of_going(accused, place, current.now) else current.now
-}
-
 // What the two paths do where they meet.
 pub fn cross_or_join(played: Scene, pair: Pair) -> Str {
   (accused, other) = (played.users[pair.accused], played.users[pair.other])

@@ -127,7 +127,7 @@ test "the verdicts at a pelican say what past means too" {
 fn try_call(current: Round, pair: Pair) -> (Text, Int) {
   var tried = copy current
   verdict = tried.call(pair)
-  (reason(tried, verdict), moment_of(tried, verdict.pair))
+  (reason(tried, verdict), tried.moment_of(verdict.pair))
 }
 
 fn gives_priority(words: Str, id: Int) -> Bool {

@@ -1,7 +1,6 @@
 // The slow replay of a verdict: the two paths are drawn, and then the two road users move along
 // them.
 import extra/tui { Color, Style }
-import ./explain
 import ./grid { Tile }
 import ./junction { Route }
 import ./meeting { Approach }
@@ -25,7 +24,7 @@ pub data Shot { tick: Int, traced: Int, is_deciding: Bool }
 
 // The replay goes round and round until the player has seen enough.
 pub fn shot(current: Round, verdict: Verdict, frame: Int) -> Shot {
-  moment = explain.moment_of(current, verdict.pair)
+  moment = current.moment_of(verdict.pair)
 
   // After a wrong call, running on past the present could give away a violation that's to come.
   end = if verdict.finding is :violation(_) {

@@ -2,6 +2,7 @@
 //
 // Results go by the screen's words. A pair is counted once it has been caught or missed, and a call
 // that names no violation is wrong.
+import ./meeting
 import ./referee { Finding, Violation }
 import ./rules { Rule }
 import ./scene { Scene }
@@ -241,6 +242,13 @@ fn Round.verdict_on(self, named: Pair) -> Verdict {
   }
 
   Verdict { outcome, pair, finding, is_swapped }
+}
+
+// The tick that a verdict on this pair is about: just before the accused went, or else the present.
+pub fn Round.moment_of(self, pair: Pair) -> Int {
+  (accused, other) = (@scene.users[pair.accused], @scene.users[pair.other])
+  place = meeting.between(accused.route, other.route) else return @now
+  referee.moment_of_going(accused, place, @now) else @now
 }
 
 fn Round.judge(self, pair: Pair) -> Finding {

@@ -44,62 +44,72 @@ pub fn cross_or_join(played: Scene, pair: Pair) -> Str {
 
 // Each line is a paragraph.
 pub fn reason(current: Round, verdict: Verdict) -> Text {
-  (accused, other) = (scene.letter(verdict.pair.accused), scene.letter(verdict.pair.other))
-  users = current.scene.users
-  meet = cross_or_join(current.scene, verdict.pair)
+  (played, pair) = (current.scene, verdict.pair)
+  (accused, other) = (scene.letter(pair.accused), scene.letter(pair.other))
   match verdict.finding {
     :violation(rule) => {
-      nearness = closeness(users[verdict.pair.accused], users[verdict.pair.other], rule)
+      nearness = closeness(played.users[pair.accused], played.users[pair.other], rule)
       "{accused} should have waited for {other}.\n{situation(rule, accused, other)}\n"
-        + "Their paths {meet}, and when {accused} went, {other} was {nearness}."
+        + "Their paths {cross_or_join(played, pair)}, and when {accused} went, {other} was {nearness}."
     }
-
-    // Priority on the ring or at a zebra comes from being there, and here nobody need have been.
-    :had_priority(:roundabout) => {
-      "Their paths meet at {other}'s entry, and not at {accused}'s, "
-        + "so {accused} didn't have to wait for {other}."
+    :had_priority(rule) => why_free_to_go(rule, accused, other)
+    :has_not_gone(rule) => despite_priority(rule, "{other} has priority", defense(current, pair))
+    :too_far_off(rule) => despite_priority(rule, "{other} had priority", defense(current, pair))
+    :already_past(_) => "{other} had priority, and {defense(current, pair)}"
+    :took_turns(rule) => "{why_priority_changed(rule)}\n{capitalized(defense(current, pair))}"
+    :no_priority => {
+      "Their paths {cross_or_join(played, pair)}, "
+        + "but no rule gave either of them priority at that moment."
     }
-    :had_priority(:zebra) => {
-      "{accused} was on foot, and at a zebra crossing it's the traffic that waits."
-    }
-    :has_not_gone(:roundabout | :zebra) | :too_far_off(:roundabout | :zebra) => {
-      defense(current, verdict.pair)
-    }
-
-    :had_priority(rule) => "It was {accused} who had priority.\n{situation(rule, other, accused)}"
-    :has_not_gone(_) => "{other} has priority, but {accused} hasn't gone yet, so no harm is done."
-    :too_far_off(_) => {
-      "{other} had priority, but when {accused} went, {other} wasn't close enough to be affected."
-    }
-    :already_past(_) => "{other} had priority, and {defense(current, verdict.pair)}"
-    :took_turns(rule) => {
-      cause = if rule is :roundabout {
-        "Their paths meet at two entries, and each entry is judged by itself."
-      } else {
-        "The lights changed, so they had priority at different times."
-      }
-
-      "{cause}\n{defense(current, verdict.pair)}"
-    }
-    :no_priority => "Their paths {meet}, but no rule gave either of them priority at that moment."
-    :paths_apart => {
-      if users[verdict.pair.accused].route.tiles[0] == users[verdict.pair.other].route.tiles[0] {
-        "{accused} and {other} came in the same lane, so one was only following the other."
-      } else {
-        "The paths of {accused} and {other} don't cross or join, so neither had to wait."
-      }
-    }
+    :paths_apart => why_apart(played, pair)
   }
 }
 
-// Why the accused did the other no wrong, without saying who had priority.
+// Priority on the ring or at a zebra comes from being there. Short of a violation, its holder may
+// not have got there yet, so the words mustn't say that they have it.
+fn why_free_to_go(rule: Rule, accused: Char, other: Char) -> Text {
+  match rule {
+    :give_way | :right_turn | :cycle_lane | :lights => {
+      "It was {accused} who had priority.\n{situation(rule, other, accused)}"
+    }
+    :roundabout => {
+      "Their paths meet at {other}'s entry, and not at {accused}'s, "
+        + "so {accused} didn't have to wait for {other}."
+    }
+    :zebra => "{accused} was on foot, and at a zebra crossing it's the traffic that waits."
+  }
+}
+
+// As in why_free_to_go, nothing is said of a priority that comes from being there.
+fn despite_priority(rule: Rule, priority: Str, clause: Str) -> Text {
+  match rule {
+    :give_way | :right_turn | :cycle_lane | :lights => "{priority}, but {clause}"
+    :roundabout | :zebra => capitalized(clause)
+  }
+}
+
+table why_priority_changed(rule: Rule) -> Str {
+  :roundabout => "Their paths meet at two entries, and each entry is judged by itself."
+  else        => "The lights changed, so they had priority at different times."
+}
+
+fn why_apart(played: Scene, pair: Pair) -> Text {
+  (accused, other) = (scene.letter(pair.accused), scene.letter(pair.other))
+  if played.users[pair.accused].route.tiles[0] == played.users[pair.other].route.tiles[0] {
+    "{accused} and {other} came in the same lane, so one was only following the other."
+  } else {
+    "The paths of {accused} and {other} don't cross or join, so neither had to wait."
+  }
+}
+
+// Why the accused did the other no wrong, without saying who had priority. It ends a sentence.
 fn defense(current: Round, pair: Pair) -> Text {
   (accused, other) = (scene.letter(pair.accused), scene.letter(pair.other))
   users = current.scene.users
   match referee.judge_going(users[pair.accused], users[pair.other], current.now) {
     :had_priority(_) => "{accused} had a green light."
     :has_not_gone(_) => "{accused} hasn't gone yet, so no harm is done."
-    :too_far_off(_) => "When {accused} went, {other} wasn't close enough to be affected."
+    :too_far_off(_) => "when {accused} went, {other} wasn't close enough to be affected."
     :already_past(_) if users[pair.other].kind is :pedestrian => {
       "{accused} didn't go until {other} was past, having reached the far kerb."
     }
@@ -107,6 +117,8 @@ fn defense(current: Round, pair: Pair) -> Text {
     :violation(_) | :paths_apart | :no_priority | :took_turns(_) => panic("there's no defense")
   }
 }
+
+fn capitalized(clause: Str) -> Text { clause[..1].upper_ascii() + clause[1..] }
 
 fn situation(rule: Rule, yielding: Char, priority: Char) -> Text {
   match rule {

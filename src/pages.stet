@@ -2,11 +2,11 @@
 import unicode
 import extra/tui { Run }
 import ./lesson { Lesson }
-import ./panel { faint, plain, strong }
 import ./record { Record, Tally }
 import ./round
 import ./rules { Rule }
 import ./signals
+import ./typeset { faint, plain, strong }
 
 // The file that the record is kept in, if there is one, and whether it's up to date.
 pub data Keeping { file: Text? = none, is_saved: Bool = true }
@@ -80,7 +80,7 @@ pub fn report(done: Lesson) -> List<List<Run>> {
   weak = Rule.all.filter(rule => done.missed(rule) > 0)
   if weak.is_empty() { return rows + [[strong("You didn't miss a thing.", :green)]] }
   rows.push([strong("Worth another look")])
-  rows + weak.map(rule => panel.rule_text(rule))
+  rows + weak.map(rule => typeset.rule_text(rule))
 }
 
 pub fn progress(record: Record) -> List<List<Run>> {

@@ -1,29 +1,12 @@
 // The text beside the map: the rules while a scene runs, and the explanation after a call.
-import extra/tui { Color, Frame, Run, Style }
+import extra/tui { Color, Run }
 import ./explain
 import ./junction { Junction }
 import ./round { Outcome, Round, Verdict }
-import ./rules { Rule }
 import ./sprites
+import ./typeset { faint, plain, rule_text, strong, wrapped }
 
 pub const columns = 29
-
-pub fn plain(text: Str) -> Run { Run { text } }
-
-pub fn strong(text: Str, color: Color = :usual) -> Run {
-  Run { text, style: Style { color, bold: true } }
-}
-
-pub fn faint(text: Str) -> Run { Run { text, style: Style { dim: true } } }
-
-// Wraps paragraphs into rows. An empty paragraph is an empty row.
-pub fn wrapped(paragraphs: [List<Run>], width: Size) -> List<List<Run>> {
-  paragraphs.flat_map(runs => if runs.is_empty() { [List<Run>()] } else { tui.wrap(runs, width) })
-}
-
-pub fn put_rows(edit frame: Frame, left: Int, top: Int, rows: [List<Run>]) {
-  for index, runs in rows { frame.put_row(left, top + index, runs) }
-}
 
 pub fn rules_at(place: Junction) -> List<List<Run>> {
   var paragraphs: List<List<Run>> = [[strong("THE RULES HERE")]]
@@ -63,8 +46,6 @@ pub fn verdict_on(current: Round, verdict: Verdict) -> List<List<Run>> {
 
   wrapped(paragraphs, columns)
 }
-
-pub fn rule_text(rule: Rule) -> List<Run> { [strong("{rule.title}. ", :cyan), plain(rule.wording)] }
 
 table outcome_color(outcome: Outcome) -> Color {
   :caught(_)                 => :green

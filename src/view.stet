@@ -4,7 +4,7 @@ import extra/tui { Frame, Run, Style }
 import ./app { App, Stage }
 import ./explain
 import ./pages { Keeping }
-import ./panel { faint, plain, strong }
+import ./panel
 import ./picture
 import ./replay
 import ./round { Pair, Round, Verdict }
@@ -13,6 +13,7 @@ import ./scene
 import ./scenery
 import ./signals
 import ./sprites
+import ./typeset { faint, plain, put_rows, strong, wrapped }
 
 const columns = 80
 const rows = 24
@@ -108,7 +109,7 @@ fn screen(game: App, keeping: Keeping = Keeping {}) -> Frame {
 }
 
 fn draw_page(edit frame: Frame, paragraphs: [List<Run>]) {
-  panel.put_rows(edit frame, page_margin, 2, panel.wrapped(paragraphs, columns - 2 * page_margin))
+  put_rows(edit frame, page_margin, 2, wrapped(paragraphs, columns - 2 * page_margin))
 }
 
 fn draw_scene(edit frame: Frame, game: App, stage: Stage) {
@@ -118,12 +119,12 @@ fn draw_scene(edit frame: Frame, game: App, stage: Stage) {
   if stage is :reviewing(verdict, replay_frame) {
     replay.draw(current, verdict, replay.shot(current, verdict, replay_frame))
       .copy_to(edit frame, 0, 1)
-    panel.put_rows(edit frame, picture.columns + 1, 1, panel.verdict_on(current, verdict))
+    put_rows(edit frame, picture.columns + 1, 1, panel.verdict_on(current, verdict))
   } else {
     var drawn = scenery.draw(current.scene.junction, current.now)
     sprites.draw_all(edit drawn, current.scene, current.now)
     drawn.copy_to(edit frame, 0, 1)
-    panel.put_rows(edit frame, picture.columns + 1, 1, panel.rules_at(current.scene.junction))
+    put_rows(edit frame, picture.columns + 1, 1, panel.rules_at(current.scene.junction))
   }
 }
 

@@ -15,7 +15,7 @@ test "the welcome page says that someone who's standing still can be close, and 
   expect shown.contains("isn't yet past,") and shown.contains("whether they're moving or not.")
   fullest = record_of(Rule.all.map(rule => missed(rule)))
   page = pages.welcome(fullest, each(Keeping {}, Keeping { file: "records/".repeat(30) }))
-  expect panel.wrapped(page, columns - 2 * page_margin).size <= rows - 4
+  expect wrapped(page, columns - 2 * page_margin).size <= rows - 4
 }
 
 test "the welcome page says cross or join" {
@@ -85,7 +85,7 @@ test "a missed kind comes back, and is in the report" {
 test "the report has room for every rule to have been missed" {
   var done = App.new(1).lesson
   for rule in Rule.all { done.add(:missed(rule)) }
-  expect panel.wrapped(pages.report(done), columns - 2 * page_margin).size <= rows - 4
+  expect wrapped(pages.report(done), columns - 2 * page_margin).size <= rows - 4
 }
 
 test "every screen can say Not saved, without hiding anything" {

@@ -65,15 +65,9 @@ pub fn welcome(record: Record, keeping: Keeping) -> List<List<Run>> {
 }
 
 pub fn report(done: Lesson) -> List<List<Run>> {
-  var rows: List<List<Run>> = [
-    [strong("HOW YOU DID", :yellow)],
-    [],
-    [faint("Rule            Caught  Missed")],
-  ]
+  var rows: List<List<Run>> = [[strong("HOW YOU DID", :yellow)], [], table_heading()]
   for rule in Rule.all {
-    (caught, missed) = (done.caught(rule), done.missed(rule))
-    counts = "{caught}".pad_start(8) + "{missed}".pad_start(8)
-    rows.push([strong(rule.title.pad_end(14), :cyan), plain(counts)])
+    rows.push(table_row(rule, done.caught(rule), done.missed(rule)))
   }
 
   rows.append([[], [plain("Wrong calls: {done.wrong_calls()}")], []])
@@ -83,26 +77,36 @@ pub fn report(done: Lesson) -> List<List<Run>> {
   rows + weak.map(rule => typeset.rule_text(rule))
 }
 
+// The report's table, with each rule's key on its left, and more about the rule on its right.
 pub fn progress(record: Record) -> List<List<Run>> {
-  var rows: List<List<Run>> = [
-    [strong("YOUR PROGRESS", :yellow)],
-    [],
-    [faint("   Rule            Caught  Missed   Recent catches")],
-  ]
-  for rule in Rule.all {
-    tally = record.tally(rule)
-    counts = "{tally.caught}".pad_start(8) + "{tally.missed}".pad_start(8)
-    rows.push([
-      strong("{digit(rule)}  "),
-      strong(rule.title.pad_end(14), :cyan),
-      plain("{counts}   {recent_catches(tally).pad_end(20)}"),
-      strong(if record.owes(rule) { "owed  " } else { "      " }, :red),
-      strong(if rule == record.weakest() { "weakest" } else { "" }, :yellow),
-    ])
-  }
-
-  rows
+  heading =
+    [faint(key_cell(""))] + table_heading() + [faint(recent_cell("Recent catches").trim_end())]
+  top: List<List<Run>> = [[strong("YOUR PROGRESS", :yellow)], [], heading]
+  top + Rule.all.map(rule => progress_row(record, rule))
 }
+
+fn progress_row(record: Record, rule: Rule) -> List<Run> {
+  tally = record.tally(rule)
+  [strong(key_cell("{digit(rule)}"))] + table_row(rule, tally.caught, tally.missed) + [
+    plain(recent_cell(recent_catches(tally))),
+    strong(if record.owes(rule) { "owed  " } else { "      " }, :red),
+    strong(if rule == record.weakest() { "weakest" } else { "" }, :yellow),
+  ]
+}
+
+fn table_heading() -> List<Run> {
+  [faint(rule_cell("Rule") + count_cell("Caught") + count_cell("Missed"))]
+}
+
+fn table_row(rule: Rule, caught: Int, missed: Int) -> List<Run> {
+  [strong(rule_cell(rule.title), :cyan), plain(count_cell("{caught}") + count_cell("{missed}"))]
+}
+
+// A column's heading and its rows go through the same one of these, so they line up.
+fn key_cell(text: Str) -> Text { text.pad_end(3) }
+fn rule_cell(text: Str) -> Text { text.pad_end(14) }
+fn count_cell(text: Str) -> Text { text.pad_start(8) }
+fn recent_cell(text: Str) -> Text { "   " + text.pad_end(20) }
 
 // The rule's number on the progress page, and the key that practises it.
 pub fn digit(rule: Rule) -> Char { Char("123456"[Int(rule)]) }

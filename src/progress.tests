@@ -21,6 +21,14 @@ test "the progress page numbers the rules, and marks what's owed and the weakest
   ]
 }
 
+test "the progress page's headings are over their columns" {
+  var player = Player.returning(mixed_history)
+  expect player.press("p").lines()[4..6] == [
+    "        Rule            Caught  Missed   Recent catches",
+    "     1  Give way            10       5   10 of the last 10   owed",
+  ]
+}
+
 test "Esc goes back from the progress page to the report or the welcome page, and Q quits at once" {
   var player = Player.at_report()
   page = player.press(each("", "n"))

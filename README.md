@@ -1,62 +1,125 @@
 # Who Should Have Waited
 
-A driving theory game for the terminal. Cars, cyclists and pedestrians pass through junctions by
-themselves, keeping left. When one takes another's right of way, freeze the scene and say who should
-have waited, and for whom. A slow replay draws their paths and explains the rule. A lesson has ten
-scenes at seven junctions, and a further scene for each kind of mistake that you miss. The game
-keeps a record of how you do at each rule, and you can practise one rule for five scenes.
+This is a driving theory game for the terminal. It helps a learner driver to see who has the right
+of way. Cars, cyclists and pedestrians pass through junctions by themselves, keeping left, under a
+simplified part of the British Highway Code. Most behave, but now and then one goes out of turn. You
+freeze the scene and say who should have waited, and for whom. A slow replay then draws their paths
+and explains the rule.
 
-## Running it
+## Your first catch
+
+You need Stet to build the game, and a UTF-8 terminal of at least 80 columns and 24 rows to play it.
+Color helps, but isn't needed.
 
     stet build
-    tmp/main
-    tmp/main --record ann    # keeps one learner's record in the file ann
-    tmp/main --seed 7        # the same ten scenes each time, whatever you miss or are owed
+    tmp/main --seed 1
 
-It needs a UTF-8 terminal of at least 80 by 24. Color helps, but isn't needed.
+Press Enter twice to start the traffic. Car B comes up the side road, and pulls out in front of
+cyclist A. After five seconds, press Space to freeze the scene. Press B, who should have waited, and
+then A. The replay begins, and this is written beside it:
+
+    Well spotted!
+
+    B should have waited for A.
+
+    B had a give-way line and A
+    had the main road.
+
+    Their paths join, and when B
+    went, A was on the dots.
+
+    Give way. The side road waits
+    for the main road.
+
+Enter carries on with the scene. If you press Q and then Y instead, the game quits and prints this:
+
+    HOW YOU DID
+
+    Rule            Caught  Missed
+    Give way             1       0
+    Turning right        0       0
+    Zebra                0       0
+    Roundabout           0       0
+    Cycle lane           0       0
+    Lights               0       0
+
+    Wrong calls: 0
+
+    You didn't miss a thing.
+
+The same seed gives a lesson the same ten scenes, however well you do. Without `--seed`, the scenes
+are new each time.
+
+## How to play
+
+A lesson has ten scenes at seven junctions, and ends with a report. Each scene begins with a
+briefing, where you can study the junction and read its rules. A scene may have no mistakes, or
+several.
 
 | Key | What it does |
 |-|-|
-| Enter | Starts a scene, or goes on after a replay |
-| Space | Freezes the scene. You have six seconds from the violation |
-| A letter | Names who should have waited, and then for whom |
-| Backspace | Takes back the first name |
-| Esc or Space | Unfreezes without making a call |
-| R | Goes back to the scene's briefing, to watch it again: in traffic, in a replay or at its end |
-| N | Starts another lesson, at the report |
-| P | Opens the progress page, from the welcome page or a report. Esc goes back |
-| 1 to 6 | Practises that rule, at the progress page. Enter practises the weakest |
-| Q | Quits, and prints how you did. During a scene it asks first, and only Y confirms |
-| Ctrl-C | Quits at once |
+| Enter | It starts a scene, or goes on after a replay. |
+| Space | It freezes the scene. |
+| A letter | It names who should have waited, and then for whom. |
+| Backspace | It takes back the first name. |
+| Esc or Space | It unfreezes the scene without making a call. |
+| R | It goes back to the briefing, from the traffic, a replay or the end of the scene. |
+| N | It starts another lesson, at the report. |
+| P | It opens the progress page, from the welcome page or a report. Esc goes back. |
+| 1 to 6 | It practises that rule, at the progress page. Enter practises your weakest. |
+| Q | It quits, and prints any results. During a scene it asks first, and only Y confirms. |
+| Ctrl-C | It quits at once. |
 
-It's a violation if, at the moment somebody goes over their line, their path crosses or joins that
-of someone who has priority and is close. Close means on the dotted stretch or beyond it, and not
-yet past, whether they're moving or not. On a roundabout, it means within a quarter turn. A vehicle
-is past once it has left the place where the paths meet. Someone on foot at a zebra or a pelican is
+### What to look for
+
+Somebody commits a *violation* if all three of these are true as they go over their line.
+
+1. Their path crosses or joins another road user's. A vehicle's arrow shows where it will leave.
+2. One of the rules beside the map gives that other road user priority. Amber counts as red.
+3. The other is close, whether they're moving or not. Close means on the dots or beyond them, and
+   not yet past. On a roundabout, it means within a quarter turn.
+
+A vehicle is past once it has left the place where the paths meet. Someone on foot at a crossing is
 past only once they've reached the far kerb, whichever lane the vehicle is in. On a main road, the
 line where traffic waits to turn is drawn as `¦`.
 
-You can watch a scene as often as you like, and it's the same each time. A violation that's still
-open has its six seconds in each viewing. What you've caught, missed or called wrongly stays in the
-score, and no pair is scored twice.
+### The score
 
-## The record
+- You **catch** a violation by freezing the scene within six seconds, and naming its two road users.
+- You **miss** it if the six seconds run out, or if you name the two the wrong way round. The game
+  then shows you what happened.
+- A call is **wrong** if neither of the two has taken the other's right of way. The game says why,
+  and you can still catch a real violation afterwards.
 
-It has each rule's catches and misses, its last ten results, and the kinds of mistake that are owed
-a second chance. A lesson opens with those. Without `--record` it lasts for one run.
+Once a pair has been caught or missed, naming them again either way round gives "Already counted",
+and changes nothing. You can press R to watch a scene as often as you like. Your score stays as it
+was, and a violation that hasn't been counted has its six seconds again.
 
-With `--record`, each change is saved before it's shown. A missing file begins a new record. If the
-file can't be opened, isn't a whole record or is in use by another game, the game says why and exits
-with 1. If a later save fails, the screen says "Not saved" until one succeeds. Quitting tries again,
-and exits with 1 if that fails. The file has two copies of the record, each with a checksum, so it
-can't be edited by hand.
+### Second chances and practice
 
-A save first reads the file. It goes ahead if that holds the very record that was last opened or
-saved, even with one copy damaged, or what was left by a save of its own that failed partway. If the
-file was removed, it's made again. Anything else is left exactly as it is, and the save fails. That
-goes for any other record, even an older or blank one, and for whatever isn't a whole record, even
-an empty file. To keep the game's results then, move that file to another name before you quit. A
-change that's made in the very instant of a save may not be noticed.
+A violation's *kind* is the rule that it broke. When you miss one, the game adds a later scene with
+the same kind of mistake, which is called a *second chance*. The kind is *owed* from then until you
+reach the end of a second chance for it without missing it again. If you quit while a kind is owed,
+the next lesson on your record opens with its second chance.
+
+The progress page shows your catches and misses at each rule, how the last ten went, and what's
+owed. Your weakest rule is the one with the most misses in its last ten results. From that page you
+can practise any one rule for five scenes.
+
+### Keeping your record
+
+Your *record* is what the progress page shows. It lasts for one run, unless you give it a file:
+
+    tmp/main --record ann
+
+A missing file begins a new record, and each result is saved before it's shown. If the file can't be
+opened, isn't a whole record or is in use by another game, the game says why and exits with 1. The
+file has two copies of the record, each with a checksum, so you can't edit it by hand.
+
+If a save fails, the screen says "Not saved" until one succeeds. Quitting tries again, and exits
+with 1 if that fails too. If the file is removed during a game, the next save makes it again. If
+something else is put in its place, even an older record or an empty file, the save fails and leaves
+that alone. To keep your results then, move that file to another name before you quit.
 
 ## Two limits
 
@@ -68,97 +131,52 @@ behind the link is removed during a game, a save to it fails.
 
 ## What's proved
 
-The proofs don't rule out a crash or a hang, and they stop short of the keys, the screen and the
-file. They hold in a practice as they do in a lesson, except where it says otherwise.
+`stet prove` proves these for every scene, in lessons and practices alike. The proofs don't rule out
+a crash or a hang, and they don't cover the keys, the screen or the record's file.
 
-Several of them speak of a violation's kind, which is the rule that it broke. It's only tested that
-a violation is explained, counted and brought back under the right rule.
+- Each of the six rules makes someone wait exactly when the signs, the lights and the ways that the
+  two are going call for it. One of a junction's two sets of lights is always red.
+- The game finds every violation in a scene, planned or not, and makes none up.
+- Naming a violation adds one catch to your score and one to your record, unless that pair has
+  already been counted. No other call adds a catch.
+- A call is judged wrong just when neither of the two has wronged the other so far in this viewing.
+- Waiting never makes a violation a miss before its six seconds are up. A scene can't end until
+  every move that broke a rule has been caught or missed.
+- If you don't catch such a move, the lesson can't end before a later scene has the same kind.
+- A kind that you miss is owed. It only stops being owed at the end of a second chance for it, in
+  which you caught that kind and didn't miss it. The game's first lesson has a scene planned for
+  each kind that's owed.
+- Given each rule's last ten results, no rule has more misses in them than the weakest.
+- Watching again brings back the same traffic from its start. It changes neither your score, nor
+  your record, nor anything that decides the later scenes.
+- Being asked whether to quit, and going back, leaves the game exactly as it was.
 
-- **Priority.** Each of the six rules makes someone wait exactly when it should, given the signs and
-  lights that the two face and the ways they're going. Amber counts as red. Nobody has to wait for
-  someone at a red light, and nobody on a zebra or going straight on with priority is blamed. The
-  two sets of lights are never both off red.
-- **Blame.** The referee finds a violation exactly when two who came in different lanes have paths
-  that share a tile of the map, the accused has gone over their line, and just before that the other
-  had priority and was close. Close starts four tiles before the other's line, two on foot, or six
-  before the meeting place on a roundabout. It ends two tiles after the meeting place, or on foot at
-  the far kerb, five tiles after the line. So going over a zebra's line with someone on the road is
-  always a violation. The referee finds every violation in a scene, and makes none up. It's only
-  tested that the routes, lines and kerbs are laid out as drawn, that the traffic records its moves
-  in order, and who counts as on the ring.
-- **Agreement.** Wherever a scene is frozen, the verdicts on a pair, named one way round and the
-  other, never give priority to both. This rests on the check below that no two wrong each other.
-  The wording of the verdicts is only tested.
-- **Credit.** Naming a violation adds one to the score, unless that pair has already been credited
-  or shown, and no other call does. The referee isn't told what was planned. A violation isn't shown
-  as missed until its six seconds are up, unless you name its two the wrong way round, which is a
-  miss at once. That both of them can be named is only tested.
-- **Wrong calls.** A call is wrong just when neither of the two has wronged the other so far in this
-  viewing. Any other verdict has them the right way round. If that pair has been credited or shown,
-  it's a repeat, which earns no credit and leaves the scene as it was. That it then says "Already
-  counted", adds no miss or wrong call, and makes nothing owed, is only tested.
-- **Nothing is lost.** A scene can't end until each move that broke a rule has been caught, or shown
-  once for each rule that it broke. That a scene does end is only tested.
-- **Second chances.** If a move isn't caught, the lesson can't end until a later scene has a
-  violation of the same kind. When and where it comes back is only tested.
-- **What's owed.** A kind that's shown as missed is owed in the record. The only thing that takes it
-  off is reaching the end of a second chance for it, in which a violation of that very rule was
-  caught, and none was shown as missed. This rests on the check below that a second chance has a
-  move that breaks its rule alone. The lesson that the game opens with has a scene planned for each
-  kind that's owed, though a practice doesn't. It's only tested that a lesson begun with N has them
-  too, that they come first and in order, and that catching every move of a second chance, by naming
-  any victim, does settle its kind.
-- **The record's counts.** A call adds a catch to the record just when it adds one to the score.
-  Adding a result changes one count, by one. It's only tested that each miss is added just once,
-  that the counts last from lesson to lesson, and that the last ten results are kept. Given those
-  ten, the weakest rule is the one with the most misses.
-- **Watching again.** It goes back to the briefing, with the same traffic at the tick where it first
-  began, and does nothing while the scene is frozen or outside a scene. It leaves the score, the
-  record and all that decides the later scenes as they were. A pair that has been credited or shown
-  stays so, and one that hasn't stays open. That each moment is then drawn the same, and that only
-  those who have appeared again can be named, is only tested.
-- **Stray keys.** Asking whether to quit, and going back, leaves the game exactly as it was, however
-  long that takes. Going on, as Enter does, never loses a score or leaves the report. Which key does
-  what is only tested.
+The game also plays each scene out in advance, and throws it away unless it passes a check. It's
+proved that every scene that's shown has passed, and that passing means these things.
 
-## What's checked as it runs
-
-Each scene is played out before it's shown, and is thrown away unless it has its planned mistakes
-and is fair. A second chance also needs a move that breaks its rule and no other. It's proved that
-no scene is shown without passing that check. In a fair scene:
-
-- Both parties to each violation are in view for 1.5 seconds beforehand, and traffic doesn't hide
-  all the dots in the victim's lane. Their lights don't change from then until the offender is
-  through.
-- The victim was already close, and stands still at some point while the offender goes through.
-  They may have been waiting for someone else too.
-- No lawful move is a near thing. Half a second sooner or later, it still wouldn't be a violation.
-- No two road users wrong each other.
-- A vehicle that goes over a crossing's line while someone is on foot on the road there, or just as
-  they step out, has committed a violation against them.
-
-It's only tested that the check means the first three, and that a fair scene is always found.
+- The scene has its planned mistakes, and a second chance has a move that breaks its rule alone.
+- Wherever you freeze it, the two verdicts on a pair never give priority to both.
+- A vehicle that goes over a crossing's line with someone on the road there has committed a
+  violation.
 
 ## What's only tested
 
-- In whole lessons and practices, the letters, arrows, signs, lights, markings and dots that decide
-  each violation are read off the screen, without color, for the 1.5 seconds before it. No road user
-  is drawn over a sign, from any place on any route.
-- The referee agrees with a second one that's written separately, on staged scenes and random
-  traffic.
-- Careful road users break no rule, even among careless ones, and nobody drives through anybody.
-- Careful traffic only goes over a crossing's line once it has been empty for half a second.
-- A red or amber light is only passed when that can be called.
-- Only a roundabout has right turns from opposite sides. Any other two paths that cross are decided
-  by a rule that's listed beside the map, unless the lights hold both.
-- What a verdict says of someone's light, or of their being on the ring, at the zebra, on the road
-  or at the far kerb, is so in its replay. The rest of the wording and the replay are tested by
-  example.
-- `--seed` repeats the traffic, and whole lessons are played by the keys.
-- The record's file has each result that was shown, once, and still opens after a kill, a hangup, a
-  power cut at any point in a save, or a save that fails. Only one game at a time gets it.
-- A save leaves alone anything else that's put in the record's place, and one that succeeds leaves a
-  file that opens with all the results.
-- A practice has its five scenes, and the progress page shows what's in the record.
-- Both paths are drawn wherever they've joined, and a roundabout's replay dots its quarter turn.
-- While the terminal is big enough, no one key but Ctrl-C ends a lesson.
+`stet test --scripts` tries these on examples and on generated cases.
+
+- The proofs take some things on trust. The roads, lines and kerbs are where they're drawn, the
+  traffic's moves are recorded in order and shown at the right speed, the right road users count as
+  being on a roundabout, and both of those in a violation can be named.
+- Each violation is explained, counted and brought back under the right rule. A second referee,
+  written separately, agrees with the game's.
+- Scenes are fair. All that decides a violation can be read off the screen, without color, for 1.5
+  seconds before it, and no lawful move is a near thing. A fair scene is always found, and it ends.
+- Careful road users keep to the rules, and nobody drives through anybody.
+- The keys do what this page says. The screens, the replays and the words of each verdict are right.
+- Each miss is counted once, a repeated call changes no number, and the record keeps its counts and
+  its last ten results from lesson to lesson.
+- Second chances come when and where they should, also in a lesson that's begun with N, and catching
+  every move in one ends what's owed. A practice has its five scenes, and a seed repeats its own.
+- The record's file has each result once, and still opens after a kill, a power cut or a failed
+  save. Only one game at a time gets it, and a save leaves anything else in its place alone.
+
+To work on the game, start with AGENTS.md, which has a map of the code, and NOTES.md.
